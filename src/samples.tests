@@ -1,0 +1,47 @@
+// Short ways to write cakes and tastes in tests, and a plain model of what a piece is worth.
+import ./cake { Slice, Topping }
+import ./tastes { Tastes }
+
+// Each topping goes by its first letter, except that chocolate is x.
+fn topping_for(letter: u8) -> Topping {
+  Topping.all["cfnxlm".find(letter) else panic("no topping has that letter")]
+}
+
+// Each word is a slice, so "cc . n" is two cherries, a bare slice and a nut.
+pub fn cake_of(words: Str) -> List<Slice> {
+  words.words().map(word => {
+    var slice = Slice {}
+    for spot, letter in word.bytes {
+      if letter != '.' { slice.spots[spot] = topping_for(letter) }
+    }
+
+    slice
+  })
+}
+
+pub fn tastes_of(loves: Str = "", likes: Str = "", hates: Str = "") -> Tastes {
+  var guest = Tastes {}
+  for letter in loves.bytes { guest.feelings[Int(topping_for(letter))] = :loves }
+  for letter in likes.bytes { guest.feelings[Int(topping_for(letter))] = :likes }
+  for letter in hates.bytes { guest.feelings[Int(topping_for(letter))] = :hates }
+  guest
+}
+
+// Eats the piece a bite at a time, without any of the program's own arithmetic.
+pub fn model_worth(guest: Tastes, piece: [Slice]) -> Int {
+  var total = 0
+  for slice in piece {
+    total += 1
+    for spot in slice.spots {
+      topping = spot else continue
+      total += match guest.feelings[Int(topping)] {
+        :loves => 5
+        :likes => 2
+        :ignores => 0
+        :hates => -3
+      }
+    }
+  }
+
+  total
+}
