@@ -1,0 +1,127 @@
+// Where the cuts are, and who gets which piece. Pieces are numbered from the left.
+
+pub table Direction | step: Int {
+  left              | -1
+  right             | 1
+}
+
+pub type Division {
+  // Piece i runs from edge i up to edge i + 1. The outer edges are the cake's ends, and the rest
+  // are cuts.
+  pub readonly edges: List<Size>,
+  // For each guest, the piece on their plate.
+  pub readonly plates: List<Size>,
+}
+  // There's a piece for each guest, none is empty, and they don't overlap or leave a gap.
+  claim @plates.size >= 2 and @edges.size == @plates.size + 1 and @edges[0] == 0
+  claim every j in 0..@edges.size {
+    every i in 0..j { @edges[i] < @edges[j] }
+  }
+  // Each guest has a piece, and no two have the same one.
+  claim every piece in @plates { piece < @plates.size }
+  claim every j in 0..@plates.size {
+    every i in 0..j { @plates[i] != @plates[j] }
+  }
+
+// Returns none unless the edges and plates obey the rules above.
+pub fn Division.of(edges: [Size], plates: [Size]) -> Division? {
+  is_valid = plates.size >= 2
+    and edges.size == plates.size + 1
+    and edges[0] == 0
+    and every j in 0..edges.size {
+      every i in 0..j { edges[i] < edges[j] }
+    }
+    and plates.all(piece => piece < plates.size)
+    and every j in 0..plates.size {
+      every i in 0..j { plates[i] != plates[j] }
+    }
+
+  if is_valid { Division { edges, plates } } else { none }
+}
+
+// Cuts pieces of nearly equal length, and hands them out in order.
+pub fn Division.even(slices: Size, guests: Size) -> Division {
+  require 2 <= guests <= slices
+
+  edges = List.filled_by(guests + 1, edge => Size(edge * slices / guests))
+  Division.of(edges, List.filled_by(guests, guest => Size(guest)))
+    else panic("there's at least a slice for each guest")
+}
+
+pub fn Division.guests(self) -> Size { @plates.size }
+
+pub fn Division.slices(self) -> Size { @edges[@plates.size] }
+
+pub fn Division.holder(self, piece: Size) -> Size {
+  claim result < @guests() and @plates[result] == piece
+
+  @plates.find(piece) else panic("every piece is on a plate")
+}
+
+// A cut stops one slice short of the next edge.
+pub fn Division.can_slide(self, cut: Size, direction: Direction) -> Bool {
+  require 1 <= cut < @guests()
+
+  @edges[cut - 1] < @edges[cut] + direction.step < @edges[cut + 1]
+}
+
+// Moves one cut by a slice, if there's room. A cut has the number of the piece on its right.
+pub fn Division.slide(edit self, cut: Size, direction: Direction) {
+  require 1 <= cut < @guests()
+  claim @plates == old @plates
+  claim every edge in 0..@edges.size {
+    moves = edge == cut and (old self).can_slide(cut, direction)
+    @edges[edge] == (old @edges)[edge] + if moves { direction.step } else { 0 }
+  }
+
+  if @can_slide(cut, direction) { @edges[cut] += direction.step }
+}
+
+// Gives the piece to the guest. Whoever had it gets the guest's old one.
+pub fn Division.hand(edit self, piece: Size, guest: Size) {
+  require piece < @guests(), guest < @guests()
+  claim @edges == old @edges and @plates[guest] == piece
+  claim every other, had in old @plates {
+    if other != guest and had != piece { @plates[other] == had }
+  }
+
+  holder = @holder(piece)
+  @plates.swap(holder, guest)
+}
+
+// The cuts never get stuck: until they're where the player wants them, one of them can be slid a
+// slice closer.
+pub proof fn any_cuts_can_be_reached(from: Division, to: Division) {
+  require from.guests() == to.guests(), from.slices() == to.slices()
+  claim from.edges == to.edges or can_approach(from, to)
+
+  prove every cut in 1..from.guests() {
+    from.edges[cut] == to.edges[cut] or can_approach(from, to)
+  } by {
+    blocked_on_right(from, to, cut)
+    blocked_on_left(from, to, cut)
+  }
+}
+
+pub spec fn can_approach(from: Division, to: Division) -> Bool {
+  from.guests() == to.guests() and any cut in 1..from.guests() {
+    (from.edges[cut] < to.edges[cut] and from.can_slide(cut, :right))
+      or (from.edges[cut] > to.edges[cut] and from.can_slide(cut, :left))
+  }
+}
+
+// If a cut is blocked on its way right, then the cut that blocks it has to go right too.
+proof fn blocked_on_right(from: Division, to: Division, cut: Size) {
+  require from.guests() == to.guests(), from.slices() == to.slices(), 1 <= cut < from.guests()
+  claim if from.edges[cut] < to.edges[cut] { can_approach(from, to) }
+  decreases from.guests() - cut
+
+  if cut + 1 < from.guests() { blocked_on_right(from, to, cut + 1) }
+}
+
+proof fn blocked_on_left(from: Division, to: Division, cut: Size) {
+  require from.guests() == to.guests(), 1 <= cut < from.guests()
+  claim if from.edges[cut] > to.edges[cut] { can_approach(from, to) }
+
+  if cut > 1 { blocked_on_left(from, to, cut - 1) }
+}

@@ -1,0 +1,29 @@
+test "an even division uses the whole cake" {
+  expect Division.even(10, 3).edges == [0, 3, 6, 10]
+  expect Division.even(3, 3).edges == [0, 1, 2, 3]
+  expect Division.even(10, 3).plates == [0, 1, 2]
+}
+
+test "a cut stops a slice short of the end and of its neighbor" {
+  var division = Division.even(9, 3)
+  for _ in 0..9 { division.slide(1, :left) }
+  expect division.edges == [0, 1, 6, 9]
+  for _ in 0..9 { division.slide(1, :right) }
+  expect division.edges == [0, 5, 6, 9]
+}
+
+test "handing over a piece swaps two plates" {
+  var division = Division.even(9, 3)
+  division.hand(0, 2)
+  expect division.plates == [2, 1, 0] and division.holder(0) == 2
+  division.hand(0, 2)
+  expect division.plates == [2, 1, 0]
+}
+
+test "an empty piece, a shared piece and leftovers are refused" {
+  expect Division.of([0, 2, 4], [1, 0]) is not none
+  expect Division.of([0, 4, 4], [1, 0]) is none
+  expect Division.of([0, 2, 4], [1, 1]) is none
+  expect Division.of([1, 2, 4], [1, 0]) is none
+  expect Division.of([0, 1, 2, 4], [1, 0]) is none
+}
