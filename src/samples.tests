@@ -1,5 +1,7 @@
 // Short ways to write cakes and tastes in tests, and a plain model of what a piece is worth.
 import ./cake { Slice, Topping }
+import ./division { Division }
+import ./puzzle { Puzzle }
 import ./tastes { Tastes }
 
 // Each topping goes by its first letter, except that chocolate is x.
@@ -44,4 +46,16 @@ pub fn model_worth(guest: Tastes, piece: [Slice]) -> Int {
   }
 
   total
+}
+
+pub fn divided(edges: [Size], plates: [Size]) -> Division {
+  Division.of(edges, plates) else panic("that isn't a division")
+}
+
+// One guest loves cherries, another wants frosting, and Grandpa can't stand nuts.
+pub fn family() -> Puzzle {
+  Puzzle {
+    cake: cake_of("cc c fn fn . ."),
+    guests: [tastes_of(loves: "c"), tastes_of(likes: "f"), tastes_of(hates: "n")],
+  }
 }
