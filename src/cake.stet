@@ -15,4 +15,9 @@ pub fn Slice.amount(self, topping: Topping) -> Int {
 }
 
 // Counts one kind of topping on a piece.
-pub fn amount(piece: [Slice], topping: Topping) -> Int { piece.sum(slice => slice.amount(topping)) }
+pub fn amount(piece: [Slice], topping: Topping) -> Int {
+  claim never panics
+  claim 0 <= result <= piece.size * spots_per_slice
+
+  piece.sum(slice => slice.amount(topping))
+}

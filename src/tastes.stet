@@ -16,7 +16,16 @@ pub data Tastes { feelings: [Feeling; topping_kinds] = [:ignores; topping_kinds]
 
 pub fn Tastes.feeling(self, topping: Topping) -> Feeling { @feelings[Int(topping)] }
 
+// What one kind of topping adds to a piece, or takes away.
+pub fn Tastes.points(self, piece: [Slice], topping: Topping) -> Int {
+  claim never panics
+  claim -9 * piece.size <= result <= 15 * piece.size
+
+  cake.amount(piece, topping) * @feeling(topping).points
+}
+
 pub fn Tastes.worth(self, piece: [Slice]) -> Int {
-  piece.size * slice_points
-    + Topping.all.sum(topping => cake.amount(piece, topping) * @feeling(topping).points)
+  claim never panics
+
+  piece.size * slice_points + Topping.all.sum(topping => @points(piece, topping))
 }
