@@ -59,3 +59,17 @@ pub fn family() -> Puzzle {
     guests: [tastes_of(loves: "c"), tastes_of(likes: "f"), tastes_of(hates: "n")],
   }
 }
+
+// For each guest, whether some piece is worth more to them than their own.
+pub fn model_envious(puzzle: Puzzle, division: Division) -> List<Bool> {
+  List.filled_by(puzzle.guests.size, guest => {
+    worths = List.filled_by(division.edges.size - 1, piece => {
+      model_worth(
+        puzzle.guests[guest],
+        puzzle.cake[division.edges[piece]..division.edges[piece + 1]],
+      )
+    })
+
+    worths.any(worth => worth > worths[division.plates[guest]])
+  })
+}

@@ -1,0 +1,76 @@
+// Makes up a cake and its guests' tastes.
+import random { Rng }
+import ./cake { Slice, Topping, spots_per_slice }
+import ./division { Division }
+import ./occasion { Occasion }
+import ./puzzle { Puzzle }
+import ./solver
+import ./tastes { Feeling, Tastes }
+
+// A cake with more than this many times its occasion's `answers` is too easy.
+const max_answer_ratio = 3
+
+// Returns a puzzle and one of its fair answers. With cuts only between slices, many cakes have no
+// fair answer at all, so this bakes until it gets one that suits the occasion.
+pub fn bake(occasion: Occasion, edit rng: Rng) -> (Puzzle, Division) {
+  claim result.0.is_envy_free(result.1)
+
+  opening = Division.even(occasion.slices, occasion.guests)
+  loop {
+    menu = rng.sample(Topping.all, occasion.toppings)
+    cake = decorate(occasion.slices, menu, edit rng)
+    puzzle = Puzzle { cake, guests: invite(occasion, menu, edit rng) }
+    if menu.any(topping => cake.all(slice => slice.amount(topping) == 0)) { continue }
+
+    answers = solver.fair_answers(puzzle)
+    if not occasion.answers <= answers.size <= occasion.answers * max_answer_ratio { continue }
+    if answers.any(answer => answer.edges == opening.edges) { continue }
+
+    answer = rng.choice(answers) else panic("every occasion asks for an answer")
+    if not puzzle.is_fair(answer) { panic("the solver's answer isn't fair") }
+    return (puzzle, answer)
+  }
+}
+
+// Each topping lands in one large heap and one small one.
+fn decorate(slices: Size, menu: [Topping], edit rng: Rng) -> List<Slice> {
+  var cake = List.filled(slices, Slice {})
+  share = slices / menu.size
+  for topping in menu {
+    scatter(edit cake, topping, rng.between(share, share + 3), edit rng)
+  }
+
+  for topping in menu { scatter(edit cake, topping, rng.between(1, share), edit rng) }
+  cake
+}
+
+// Drops a handful around one slice. Any that land on a full slice or past an end roll off.
+fn scatter(edit cake: List<Slice>, topping: Topping, handful: Int, edit rng: Rng) {
+  center = rng.below(cake.size)
+  for _ in 0..handful {
+    at = center + rng.between(-1, 1) + rng.between(-1, 1)
+    edit slice = cake.get(at) else continue
+    free = List.filled_by(spots_per_slice, spot => spot).filter(spot => slice.spots[spot] is none)
+    if rng.choice(free) is some(spot) { slice.spots[spot] = topping }
+  }
+}
+
+// No two guests have quite the same tastes.
+fn invite(occasion: Occasion, menu: [Topping], edit rng: Rng) -> List<Tastes> {
+  feelings = [Feeling.loves]
+    + List.filled(occasion.likes, Feeling.likes)
+    + List.filled(occasion.hates, Feeling.hates)
+
+  var guests = List<Tastes>()
+  while guests.size < occasion.guests {
+    // Rivals all keep the menu's first topping as the one that they love.
+    var order = copy menu, guest = Tastes {}
+    kept = if guests.size < occasion.rivals { 1 } else { 0 }
+    rng.shuffle(edit order[kept..])
+    for at, feeling in feelings { guest.feelings[Int(order[at])] = feeling }
+    guests.push_unique(guest)
+  }
+
+  rng.shuffle(edit guests)
+  guests
+}
