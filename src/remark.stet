@@ -16,6 +16,18 @@ pub data Notes { feelings: [Feeling?; topping_kinds] = [none; topping_kinds] }
 
 pub fn Notes.feeling(self, topping: Topping) -> Feeling? { @feelings[Int(topping)] }
 
+pub fn Notes.after(self, clue: Clue) -> Notes {
+  var notes = copy self
+  if clue is :taste(topping, feeling) { notes.feelings[Int(topping)] = feeling }
+  notes
+}
+
+pub spec fn Notes.is_true(self, guest: Tastes) -> Bool {
+  every topping: Topping {
+    @feeling(topping) is none or @feeling(topping) == guest.feeling(topping)
+  }
+}
+
 // What each clue tells the player.
 pub spec fn Clue.is_true(self, guest: Tastes, taken: [Slice], left: [Slice]) -> Bool {
   match self {

@@ -1,0 +1,112 @@
+// One party, from the first cut to the last serving. The tastes are private to this module, so the
+// screen can only show what's given out here.
+import random { Rng }
+import ./bakery
+import ./cake { Slice, Topping }
+import ./division { Direction, Division }
+import ./occasion { Occasion }
+import ./puzzle { Puzzle }
+import ./remark { Notes, Remark }
+import ./tastes { Tastes }
+
+pub type Outcome = won | gave_up
+
+pub data Serving { division: Division, remarks: List<Remark> }
+
+pub type Party {
+  pub readonly occasion: Occasion,
+  puzzle: Puzzle,
+  answer: Division,
+  // The cake as it stands, which the next serving will use.
+  pub readonly division: Division,
+  pub readonly notebook: List<Notes>,
+  pub readonly servings: Size = 0,
+  pub readonly last_serving: Serving? = none,
+  pub readonly outcome: Outcome? = none,
+}
+  // There's always a fair answer, and the player is cutting the same cake for the same guests.
+  claim @puzzle.is_envy_free(@answer) and @puzzle.fits(@division)
+  // A party never ends with anyone envious.
+  claim if @outcome is not none { @puzzle.is_envy_free(@division) }
+  // Everything that the player has been told is true.
+  claim is_true_notebook(@notebook, @puzzle.guests)
+  claim if @last_serving is some(serving) { serving.is_true(@puzzle) }
+  // The cake and the tastes never change.
+  claim every method { identical(@puzzle, old @puzzle) }
+
+spec fn is_true_notebook(notebook: [Notes], guests: [Tastes]) -> Bool {
+  notebook.size == guests.size and every guest, notes in notebook { notes.is_true(guests[guest]) }
+}
+
+spec fn Serving.is_true(self, puzzle: Puzzle) -> Bool {
+  @remarks.size == puzzle.guests.size
+    and every guest, said in @remarks { said.is_true(puzzle, @division, guest) }
+}
+
+pub fn Party.new(occasion: Occasion, edit rng: Rng) -> Party {
+  (puzzle, answer) = bakery.bake(occasion, edit rng)
+  division = Division.even(puzzle.cake.size, puzzle.guests.size)
+  notebook = List.filled(puzzle.guests.size, Notes {})
+  Party { occasion, puzzle, answer, division, notebook }
+}
+
+pub fn Party.cake(self) -> [Slice] { @puzzle.cake }
+
+// The kinds of topping that are on this cake.
+pub fn Party.menu(self) -> List<Topping> {
+  Topping.all.filter(topping => cake.amount(@puzzle.cake, topping) > 0)
+}
+
+pub fn Party.revealed(self) -> Puzzle? {
+  claim (result is none) == (@outcome is none)
+
+  if @outcome is none { none } else { @puzzle }
+}
+
+// Whether the guests' last remarks are about the cake as it stands.
+pub fn Party.is_as_served(self) -> Bool { @last_serving?.division == @division }
+
+pub fn Party.slide(edit self, cut: Size, direction: Direction) {
+  require @outcome is none, 1 <= cut < @division.guests()
+
+  @division.slide(cut, direction)
+}
+
+pub fn Party.hand(edit self, piece: Size, guest: Size) {
+  require @outcome is none, piece < @division.guests(), guest < @division.guests()
+
+  @division.hand(piece, guest)
+}
+
+// Puts the cuts and plates back as they were last served.
+pub fn Party.undo(edit self) {
+  require @outcome is none
+
+  if @last_serving is some(serving) { @division = serving.division }
+}
+
+pub fn Party.serve(edit self) {
+  require @outcome is none
+
+  // Any fair answer wins, and nothing else does.
+  claim if @puzzle.is_envy_free(@division) { @outcome == :won } else { @outcome is none }
+  claim @division == old @division and @is_as_served() and @servings == old @servings + 1
+
+  remarks = List.filled_by(@notebook.size, guest => {
+    remark.react(@puzzle, @division, guest, @notebook[guest])
+  })
+
+  @notebook = List.filled_by(remarks.size, guest => @notebook[guest].after(remarks[guest].clue))
+
+  if remarks.all(said => not said.is_envious) { @outcome = :won }
+  @last_serving = Serving { division: @division, remarks }
+  @servings += 1
+}
+
+// Ends the party by laying out a fair answer.
+pub fn Party.give_up(edit self) {
+  require @outcome is none
+
+  @division = @answer
+  @outcome = :gave_up
+}
