@@ -1,0 +1,35 @@
+// The colors, and how each topping looks. Every topping has its own shape, for terminals and eyes
+// that can't tell the colors apart.
+import extra/tui { Color, Frame, Style }
+import ./cake { Topping }
+
+pub const wall: Color = :numbered(234)
+pub const chalk: Color = :numbered(254)
+pub const gray: Color = :numbered(245)
+pub const gold: Color = :numbered(220)
+
+pub fn ink(color: Color, bold: Bool = false) -> Style { Style { color, background: wall, bold } }
+
+pub fn centered(edit frame: Frame, middle: Int, row: Int, text: Str, style: Style) {
+  frame.put(middle - (text.char_count() - 1) / 2, row, text, style)
+}
+
+// A symbol, its color and the color behind it.
+table topping_look(topping: Topping) -> (Str, u8, u8) {
+  :cherry    => ("●", 224, 160)
+  :frosting  => ("≈", 90, 218)
+  :nut       => ("◆", 52, 173)
+  :chocolate => ("■", 180, 52)
+  :lemon     => ("▲", 94, 226)
+  :mint      => ("♣", 22, 114)
+}
+
+pub const topping_width = 3
+
+pub fn draw_topping(edit frame: Frame, column: Int, row: Int, topping: Topping) {
+  (symbol, color, background) = topping_look(topping)
+  frame.put(column, row, " {symbol} ", Style {
+    color: :numbered(color),
+    background: :numbered(background),
+  })
+}
