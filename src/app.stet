@@ -4,7 +4,7 @@ import ./division { Direction }
 import ./occasion { Occasion }
 import ./party { Party }
 
-pub type Action = select(Direction) | slide(Direction) | hand(Size)
+pub type Action = select(Direction) | slide(Direction) | hand(Size) | undo | serve
 
 pub type App {
   rng: Rng,
@@ -23,10 +23,14 @@ pub fn App.new(seed: u64, first: Occasion) -> App {
 pub fn App.knife(self) -> Size { min(@selected + 1, @party.division.guests() - 1) }
 
 pub fn App.act(edit self, action: Action) {
+  if @party.outcome is not none { return }
   guests = @party.division.guests()
   match action {
     :select(direction) => @selected = (@selected + direction.step).floor_mod(guests)
     :slide(direction) => @party.slide(@knife(), direction)
     :hand(guest) => if guest < guests { @party.hand(@selected, guest) }
+    :undo => @party.undo()
+    // A key that bounces or is held down mustn't cost a serving.
+    :serve => if not @party.is_as_served() { @party.serve() }
   }
 }

@@ -5,6 +5,7 @@ import ./cake { Slice, spots_per_slice }
 import ./division { Division }
 import ./family
 import ./paint { centered, ink }
+import ./party { Party }
 
 // Slices alternate between two shades, so that they can be counted.
 const cream: [Color; 2] = [:numbered(230), :numbered(231)]
@@ -116,11 +117,27 @@ fn draw_plates(edit frame: Frame, game: App, edges: [Int], row: Int, shape: Shap
 
     face_row = row + if shape.shows_hair { 2 } else { 1 }
     if shape.shows_hair { centered(edit frame, seat, row + 1, relative.hair, style) }
-    centered(edit frame, seat, face_row, "(o.o)", style)
+    centered(edit frame, seat, face_row, face(game.party, guest), style)
     centered(edit frame, seat, face_row + 1, " {relative.title} ", Style {
       ..style,
       reverse: is_selected,
     })
+  }
+}
+
+// An envious guest looks toward the plate that they want.
+fn face(current: Party, guest: Size) -> Str {
+  serving = current.last_serving else return "(o.o)"
+  if not current.is_as_served() { return "(o.o)" }
+
+  said = serving.remarks[guest]
+  plates = serving.division.plates
+  if not said.is_envious {
+    "(^u^)"
+  } else if plates[said.other] < plates[guest] {
+    "(<_<)"
+  } else {
+    "(>_>)"
   }
 }
 

@@ -7,6 +7,8 @@ pub const wall: Color = :numbered(234)
 pub const chalk: Color = :numbered(254)
 pub const gray: Color = :numbered(245)
 pub const gold: Color = :numbered(220)
+pub const red: Color = :numbered(203)
+pub const green: Color = :numbered(114)
 
 pub fn ink(color: Color, bold: Bool = false) -> Style { Style { color, background: wall, bold } }
 

@@ -3,17 +3,21 @@ import extra/term_ui as ui
 import extra/tui { Frame, Key }
 import ./app { Action, App }
 import ./cake_view
+import ./guests_view
 import ./paint { ink }
 
 // The largest party just fits in a standard terminal.
 const min_columns = 80
 const min_rows = 24
+const roomy_rows = 34
 
 table action_for(key: Key) -> Action? {
   :left or :char('h')         => :slide(:left)
   :right or :char('l')        => :slide(:right)
   :up or :char('k')           => :select(:left)
   :down or :char('j') or :tab => :select(:right)
+  :enter or :char(' ')        => :serve
+  :char('u')                  => :undo
   :char('1')                  => :hand(0)
   :char('2')                  => :hand(1)
   :char('3')                  => :hand(2)
@@ -42,9 +46,16 @@ pub fn show(edit game: App) {
 }
 
 fn draw(edit frame: Frame, game: App) {
+  // A tall screen has room for a blank row after each guest.
+  guests = game.party.occasion.guests
+  guest_rows = guests_view.min_rows(guests) + if frame.rows >= roomy_rows { guests } else { 0 }
+  footer = frame.rows - 2
+  middle = footer - guest_rows
+
   band(edit frame, 0, 1, (edit part) => draw_title(edit part, game))
-  band(edit frame, 1, frame.rows - 1, (edit part) => cake_view.draw(edit part, game))
-  band(edit frame, frame.rows - 1, frame.rows, (edit part) => draw_keys(edit part, game))
+  band(edit frame, 1, middle, (edit part) => cake_view.draw(edit part, game))
+  band(edit frame, middle, footer, (edit part) => guests_view.draw(edit part, game.party))
+  band(edit frame, footer, frame.rows, (edit part) => draw_footer(edit part, game))
 }
 
 // Lets `draw_part` paint the rows from `top` up to `bottom`, as a frame of their own.
@@ -59,14 +70,39 @@ fn draw_title(edit frame: Frame, game: App) {
   occasion = game.party.occasion
   frame.put(1, 0, "Cake Without Envy", ink(paint.gold, bold: true))
   frame.append("  Party {Int(occasion) + 1}: {occasion.title}", ink(paint.chalk))
+
+  score = "Servings {game.party.servings}"
+  frame.put(frame.columns - 1 - score.char_count(), 0, score, ink(paint.chalk))
+}
+
+fn status(game: App) -> Text {
+  current = game.party
+  if current.outcome == :won {
+    return "No envy, in {current.servings.with_noun("serving", "servings")}!"
+  }
+
+  serving = current.last_serving
+    else return "Their tastes are secret. Serve the cake to hear what they think."
+  if not current.is_as_served() { return "Serve again when you're ready." }
+
+  envious = serving.remarks.count(said => said.is_envious)
+  "{envious.with_noun("guest wants", "guests want")} another plate. Slide a cut or swap some pieces."
 }
 
 fn key_hints(game: App) -> List<(Text, Text)> {
-  [("←→", "cut"), ("↑↓", "piece"), ("1-{game.party.occasion.guests}", "hand it to"), ("q", "quit")]
+  [
+    ("←→", "cut"),
+    ("↑↓", "piece"),
+    ("1-{game.party.occasion.guests}", "hand it to"),
+    ("Enter", "serve"),
+    ("u", "undo"),
+    ("q", "quit"),
+  ]
 }
 
-fn draw_keys(edit frame: Frame, game: App) {
-  frame.put(0, 0, " ", ink(paint.gray))
+fn draw_footer(edit frame: Frame, game: App) {
+  frame.put(1, 0, status(game), ink(paint.chalk, bold: true))
+  frame.put(0, 1, " ", ink(paint.gray))
   for (key, meaning) in key_hints(game) {
     frame.append(key, ink(paint.gold))
     frame.append(" {meaning}  ", ink(paint.gray))

@@ -1,5 +1,6 @@
 // A Session runs the view with no terminal.
 import ./family
+import ./speech
 
 const up = "\x1b[A"
 const down = "\x1b[B"
@@ -37,4 +38,30 @@ test "a window that's too small says so, and takes no moves" {
   var game = App.new(1, :tea)
   expect press(edit game, left, each((79, 24), (80, 23))).contains("doesn't fit")
   expect game.party.division.edges == [0, 5, 10]
+}
+
+test "serving shows every guest's remark in full" {
+  var game = App.new(u64(each(0..10)), each(:lunch, :wedding))
+  screen = press(edit game, "\r")
+  serving = game.party.last_serving else panic("it was just served")
+  for guest, said in serving.remarks {
+    expect screen.contains(speech.verdict(family.seated(guest), said))
+    expect screen.contains(speech.reason(said))
+  }
+
+  expect screen.count("✗ envious") == serving.remarks.count(said => said.is_envious)
+}
+
+test "serving the same plates twice running counts once" {
+  var game = App.new(1, :wedding)
+  expect press(edit game, "\r\r ").contains("Servings 1")
+  expect press(edit game, "l\r").contains("Servings 2")
+}
+
+test "old remarks are marked as old until the change is undone" {
+  var game = App.new(1, :lunch)
+  served = press(edit game, "\r")
+  changed = press(edit game, "l2")
+  expect changed.contains("before your changes") and changed.count("(o.o)") == 3
+  expect press(edit game, "u") == served
 }
