@@ -4,13 +4,11 @@ import ./app { App }
 import ./cake { Slice, spots_per_slice }
 import ./division { Division }
 import ./family
-import ./paint { centered, ink }
+import ./paint { centered, crumb, ink, sponge }
 import ./party { Party }
 
 // Slices alternate between two shades, so that they can be counted.
 const cream: [Color; 2] = [:numbered(230), :numbered(231)]
-const sponge: Color = :numbered(222)
-const crumb: Color = :numbered(179)
 const jam: Color = :numbered(168)
 
 const margin = 1

@@ -9,8 +9,15 @@ pub const gray: Color = :numbered(245)
 pub const gold: Color = :numbered(220)
 pub const red: Color = :numbered(203)
 pub const green: Color = :numbered(114)
+pub const sponge: Color = :numbered(222)
+pub const crumb: Color = :numbered(179)
 
 pub fn ink(color: Color, bold: Bool = false) -> Style { Style { color, background: wall, bold } }
+
+// The game paints its own background, so that its colors can be read on a light terminal too.
+pub fn fill(edit frame: Frame) {
+  for row in 0..frame.rows { frame.put(0, row, " ".repeat(frame.columns), ink(chalk)) }
+}
 
 pub fn centered(edit frame: Frame, middle: Int, row: Int, text: Str, style: Style) {
   frame.put(middle - (text.char_count() - 1) / 2, row, text, style)
@@ -34,4 +41,9 @@ pub fn draw_topping(edit frame: Frame, column: Int, row: Int, topping: Topping) 
     color: :numbered(color),
     background: :numbered(background),
   })
+}
+
+// A sample of plain cake, the size of a topping.
+pub fn draw_sponge(edit frame: Frame, column: Int, row: Int) {
+  frame.put(column, row, "░".repeat(topping_width), Style { color: crumb, background: sponge })
 }

@@ -52,18 +52,22 @@ fn draw(edit frame: Frame, game: App) {
   footer = frame.rows - 2
   middle = footer - guest_rows
 
-  band(edit frame, 0, 1, (edit part) => draw_title(edit part, game))
-  band(edit frame, 1, middle, (edit part) => cake_view.draw(edit part, game))
-  band(edit frame, middle, footer, (edit part) => guests_view.draw(edit part, game.party))
-  band(edit frame, footer, frame.rows, (edit part) => draw_footer(edit part, game))
+  wide = frame.columns
+  narrow = min(wide, guests_view.max_columns)
+
+  paint.fill(edit frame)
+  band(edit frame, 0, 1, wide, (edit part) => draw_title(edit part, game))
+  band(edit frame, 1, middle, wide, (edit part) => cake_view.draw(edit part, game))
+  band(edit frame, middle, footer, narrow, (edit part) => guests_view.draw(edit part, game.party))
+  band(edit frame, footer, frame.rows, narrow, (edit part) => draw_footer(edit part, game))
 }
 
-// Lets `draw_part` paint the rows from `top` up to `bottom`, as a frame of their own.
-fn band(edit frame: Frame, top: Size, bottom: Size, draw_part: fn(edit Frame)) {
-  var part = Frame.new((frame.columns, bottom - top))
-  for row in 0..part.rows { part.put(0, row, " ".repeat(part.columns), ink(paint.chalk)) }
+// Lets `draw_part` paint the middle of the rows from `top` up to `bottom`, as a frame of its own.
+fn band(edit frame: Frame, top: Size, bottom: Size, columns: Size, draw_part: fn(edit Frame)) {
+  var part = Frame.new((columns, bottom - top))
+  paint.fill(edit part)
   draw_part(edit part)
-  frame.put_frame(0, top, part)
+  frame.put_frame((frame.columns - columns) / 2, top, part)
 }
 
 fn draw_title(edit frame: Frame, game: App) {

@@ -1,4 +1,5 @@
 // A Session runs the view with no terminal.
+import ./cake
 import ./family
 import ./speech
 
@@ -64,4 +65,57 @@ test "old remarks are marked as old until the change is undone" {
   changed = press(edit game, "l2")
   expect changed.contains("before your changes") and changed.count("(o.o)") == 3
   expect press(edit game, "u") == served
+}
+
+// The words in a guest's row, from one column up to another.
+fn cells(screen: Str, guest: Size, from: Int, to: Int) -> List<Text> {
+  lines = screen.lines()
+  name = " {guest + 1} {family.seated(guest).title}"
+  row = lines.find_where(line => line.starts_with(name)) else panic("that guest has no row")
+  var text = ""
+  for char in lines[row].pad_end(to).char_list()[from..to] { text.push_char(char) }
+  text.words().map(word => "{word}")
+}
+
+test "the notebook shows what a clue gave away, and no other taste" {
+  var game = App.new(u64(each(0..10)), :wedding)
+  before = press(edit game, "")
+  after = press(edit game, "\r")
+  serving = game.party.last_serving else panic("it was just served")
+  for guest, said in serving.remarks {
+    var expected: List<Text> = ["+1", "?", "?", "?", "?", "?", "?"]
+    expect cells(before, guest, 51, 80) == expected
+    if said.clue is :taste(topping, feeling) {
+      expected[Int(topping) + 1] = ["+5", "+2", "0", "-3"][Int(feeling)]
+    }
+
+    expect cells(after, guest, 51, 80) == expected
+  }
+}
+
+test "the toppings drawn on a piece are the ones that count, at any width" {
+  var game = App.new(3, :wedding)
+  lines =
+    press(edit game, "hjl3", (each(80, 81, 97, 200), 24)).lines().map(line => line.char_list())
+  dishes = lines[7]
+  var piece = 0, start = 0
+  for column, char in dishes {
+    if char is '╰' | '╚' { start = column }
+    if char is not '╯' | '╝' { continue }
+
+    edges = game.party.division.edges
+    slices = game.party.cake()[edges[piece]..edges[piece + 1]]
+    for at, symbol in "●≈◆■▲♣".char_list() {
+      drawn = lines[2..5].sum(line => {
+        line.first_items(column + 1).count(c => c == symbol)
+          - line.first_items(start).count(c => c == symbol)
+      })
+
+      expect drawn == cake.amount(slices, cake.Topping.all[at])
+    }
+
+    piece += 1
+  }
+
+  expect piece == 5
 }
