@@ -26,7 +26,7 @@ pub fn draw_entry(edit frame: Frame, left: Int, row: Int, current: Party, guest:
 
   for at, topping in current.menu() {
     column = left + (at + 1) * column_width
-    if current.notebook[guest].feeling(topping) is some(feeling) {
+    if current.known_feeling(guest, topping) is some(feeling) {
       frame.put(column, row, signed(feeling.points), ink(color_of(feeling), bold: true))
     } else {
       frame.put(column, row, " ?", ink(paint.gray))

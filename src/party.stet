@@ -7,7 +7,7 @@ import ./division { Direction, Division }
 import ./occasion { Occasion }
 import ./puzzle { Puzzle }
 import ./remark { Notes, Remark }
-import ./tastes { Tastes }
+import ./tastes { Feeling, Tastes }
 
 pub type Outcome = won | gave_up
 
@@ -61,6 +61,15 @@ pub fn Party.revealed(self) -> Puzzle? {
   claim (result is none) == (@outcome is none)
 
   if @outcome is none { none } else { @puzzle }
+}
+
+// Only what the clues have given away, until the party is over.
+pub fn Party.known_feeling(self, guest: Size, topping: Topping) -> Feeling? {
+  require guest < @division.guests()
+  claim if result is some(feeling) { feeling == @puzzle.guests[guest].feeling(topping) }
+
+  if @outcome is none { return @notebook[guest].feeling(topping) }
+  @puzzle.guests[guest].feeling(topping)
 }
 
 // Whether the guests' last remarks are about the cake as it stands.

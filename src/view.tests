@@ -1,6 +1,11 @@
 // A Session runs the view with no terminal.
 import ./cake
+import ./division { Division }
 import ./family
+import ./occasion { Occasion }
+import ./puzzle { Puzzle }
+import ./samples { model_worth }
+import ./solver
 import ./speech
 
 const up = "\x1b[A"
@@ -118,4 +123,42 @@ test "the toppings drawn on a piece are the ones that count, at any width" {
   }
 
   expect piece == 5
+}
+
+fn peek(game: App) -> Puzzle {
+  var abandoned = copy game.party
+  abandoned.give_up()
+  abandoned.revealed() else panic("the party is over")
+}
+
+// Lays the cake out by keys alone. A cut may be blocked until its neighbors have moved.
+fn arrange(edit game: App, target: Division) {
+  for _ in 0..target.guests() * target.guests() {
+    distance = target.edges[game.knife()] - game.party.division.edges[game.knife()]
+    slides = (if distance < 0 { left } else { right }).repeat(distance.abs())
+    _ = press(edit game, "{slides}{target.holder(game.selected) + 1}{down}")
+  }
+}
+
+test "any fair answer can be keyed in, wins, and reveals what each piece is worth to everyone" {
+  start = App.new(7, each(Occasion.all))
+  secrets = peek(start)
+  for answer in solver.fair_answers(secrets) {
+    var game = copy start
+    arrange(edit game, answer)
+    expect game.party.division == answer and game.party.outcome is none
+
+    screen = press(edit game, "\r")
+    expect screen.contains("No envy, in 1 serving!")
+    for guest, eater in secrets.guests {
+      expect cells(screen, guest, 11, 51) == List.filled_by(answer.guests(), piece => {
+        worth = model_worth(eater, secrets.cake[answer.edges[piece]..answer.edges[piece + 1]])
+        if piece == answer.plates[guest] { "[{worth}]" } else { "{worth}" }
+      })
+
+      expect not cells(screen, guest, 51, 80).has("?")
+    }
+
+    expect press(edit game, "l2u\r") == screen
+  }
 }
