@@ -4,13 +4,14 @@ import ./division { Direction }
 import ./occasion { Occasion }
 import ./party { Party }
 
-pub type Action = select(Direction) | slide(Direction) | hand(Size) | undo | serve
+pub type Action = select(Direction) | slide(Direction) | hand(Size) | undo | serve | next_party
 
 pub type App {
   rng: Rng,
   pub readonly party: Party,
   // The piece that the player is working on.
   pub readonly selected: Size = 0,
+  earlier_stars: Size = 0,
 }
 
 pub fn App.new(seed: u64, first: Occasion) -> App {
@@ -22,8 +23,32 @@ pub fn App.new(seed: u64, first: Occasion) -> App {
 // The knife is in the cut on the selected piece's right. The last piece only has one on its left.
 pub fn App.knife(self) -> Size { min(@selected + 1, @party.division.guests() - 1) }
 
+pub fn App.party_stars(self) -> Size {
+  if @party.outcome == :won { @party.occasion.stars(@party.servings) } else { 0 }
+}
+
+pub fn App.total_stars(self) -> Size { @earlier_stars + @party_stars() }
+
+// The last occasion repeats, with a new cake each time.
+pub fn App.next_occasion(self) -> Occasion {
+  if @party.outcome == :won and @party.occasion.following() is some(later) {
+    later
+  } else {
+    @party.occasion
+  }
+}
+
+fn App.start_next_party(edit self) {
+  @earlier_stars = @total_stars()
+  @party = Party.new(@next_occasion(), edit @rng)
+  @selected = 0
+}
+
 pub fn App.act(edit self, action: Action) {
-  if @party.outcome is not none { return }
+  if @party.outcome is none { @play(action) } else if action is :next_party { @start_next_party() }
+}
+
+fn App.play(edit self, action: Action) {
   guests = @party.division.guests()
   match action {
     :select(direction) => @selected = (@selected + direction.step).floor_mod(guests)
@@ -32,5 +57,6 @@ pub fn App.act(edit self, action: Action) {
     :undo => @party.undo()
     // A key that bounces or is held down mustn't cost a serving.
     :serve => if not @party.is_as_served() { @party.serve() }
+    :next_party => {}
   }
 }

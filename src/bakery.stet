@@ -37,10 +37,13 @@ fn decorate(slices: Size, menu: [Topping], edit rng: Rng) -> List<Slice> {
   var cake = List.filled(slices, Slice {})
   share = slices / menu.size
   for topping in menu {
-    scatter(edit cake, topping, rng.between(share, share + 3), edit rng)
+    scatter(edit cake, topping, rng.between(share + 1, share + 3), edit rng)
   }
 
-  for topping in menu { scatter(edit cake, topping, rng.between(1, share), edit rng) }
+  for topping in menu {
+    scatter(edit cake, topping, rng.between(2, share + 1), edit rng)
+  }
+
   cake
 }
 

@@ -4,6 +4,7 @@ import extra/tui { Frame, Key }
 import ./app { Action, App }
 import ./cake_view
 import ./guests_view
+import ./occasion { max_stars }
 import ./paint { ink }
 
 // The largest party just fits in a standard terminal.
@@ -18,6 +19,7 @@ table action_for(key: Key) -> Action? {
   :down or :char('j') or :tab => :select(:right)
   :enter or :char(' ')        => :serve
   :char('u')                  => :undo
+  :char('n')                  => :next_party
   :char('1')                  => :hand(0)
   :char('2')                  => :hand(1)
   :char('3')                  => :hand(2)
@@ -75,15 +77,13 @@ fn draw_title(edit frame: Frame, game: App) {
   frame.put(1, 0, "Cake Without Envy", ink(paint.gold, bold: true))
   frame.append("  Party {Int(occasion) + 1}: {occasion.title}", ink(paint.chalk))
 
-  score = "Servings {game.party.servings}"
+  score = "Servings {game.party.servings}  Par {occasion.par}  ★ {game.total_stars()}"
   frame.put(frame.columns - 1 - score.char_count(), 0, score, ink(paint.chalk))
 }
 
 fn status(game: App) -> Text {
   current = game.party
-  if current.outcome == :won {
-    return "No envy, in {current.servings.with_noun("serving", "servings")}!"
-  }
+  if current.outcome == :won { return congratulations(game) }
 
   serving = current.last_serving
     else return "Their tastes are secret. Serve the cake to hear what they think."
@@ -93,7 +93,26 @@ fn status(game: App) -> Text {
   "{envious.with_noun("guest wants", "guests want")} another plate. Slide a cut or swap some pieces."
 }
 
+fn congratulations(game: App) -> Text {
+  stars = "★".repeat(game.party_stars()) + "☆".repeat(max_stars - game.party_stars())
+  toast = if game.party.occasion.following() is none {
+    "The whole family toasts the cake cutter."
+  } else {
+    "Everyone tucks in."
+  }
+
+  "{stars} No envy, in {game.party.servings.with_noun("serving", "servings")}! {toast}"
+}
+
 fn key_hints(game: App) -> List<(Text, Text)> {
+  if game.party.outcome is not none {
+    next = game.next_occasion()
+    return [
+      ("n", if next == game.party.occasion { "another cake" } else { "on to {next.title}" }),
+      ("q", "quit"),
+    ]
+  }
+
   [
     ("←→", "cut"),
     ("↑↓", "piece"),

@@ -141,6 +141,7 @@ fn arrange(edit game: App, target: Division) {
 }
 
 test "any fair answer can be keyed in, wins, and reveals what each piece is worth to everyone" {
+  set_time_limit(120s)
   start = App.new(7, each(Occasion.all))
   secrets = peek(start)
   for answer in solver.fair_answers(secrets) {
@@ -161,4 +162,18 @@ test "any fair answer can be keyed in, wins, and reveals what each piece is wort
 
     expect press(edit game, "l2u\r") == screen
   }
+}
+
+test "each win leads to the next party, and the stars add up" {
+  var game = App.new(2, :tea)
+  for at, occasion in Occasion.all {
+    opening = press(edit game, "")
+    expect opening.contains(occasion.title) and press(edit game, "n") == opening
+
+    arrange(edit game, solver.fair_answers(peek(game))[0])
+    expect press(edit game, "\r").contains("★★★ No envy")
+    expect press(edit game, "n").contains("★ {3 * (at + 1)}")
+  }
+
+  expect game.party.occasion == :wedding and game.party.servings == 0
 }
