@@ -4,13 +4,26 @@ import ./division { Direction }
 import ./occasion { Occasion }
 import ./party { Party }
 
-pub type Action = select(Direction) | slide(Direction) | hand(Size) | undo | serve | next_party
+pub type Action =
+  | select(Direction)
+  | slide(Direction)
+  | hand(Size)
+  | undo
+  | serve
+  | next_party
+  | ask_to_give_up
+  | confirm
+  | help
+
+// Something that's shown over the party, until the next key.
+pub type Notice = help | give_up_question
 
 pub type App {
   rng: Rng,
   pub readonly party: Party,
   // The piece that the player is working on.
   pub readonly selected: Size = 0,
+  pub readonly notice: Notice? = none,
   earlier_stars: Size = 0,
 }
 
@@ -44,8 +57,19 @@ fn App.start_next_party(edit self) {
   @selected = 0
 }
 
-pub fn App.act(edit self, action: Action) {
-  if @party.outcome is none { @play(action) } else if action is :next_party { @start_next_party() }
+// `pressed` is none for a key that means nothing, which still closes a notice.
+pub fn App.act(edit self, pressed: Action?) {
+  if @notice.take() is some(notice) {
+    if notice is :give_up_question and pressed == :confirm { @party.give_up() }
+    return
+  }
+
+  action = pressed else return
+  match action {
+    :help => @notice = :help
+    :next_party if @party.outcome is not none => @start_next_party()
+    else => if @party.outcome is none { @play(action) }
+  }
 }
 
 fn App.play(edit self, action: Action) {
@@ -57,6 +81,7 @@ fn App.play(edit self, action: Action) {
     :undo => @party.undo()
     // A key that bounces or is held down mustn't cost a serving.
     :serve => if not @party.is_as_served() { @party.serve() }
-    :next_party => {}
+    :ask_to_give_up => @notice = :give_up_question
+    :next_party | :confirm | :help => {}
   }
 }

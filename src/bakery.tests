@@ -7,6 +7,7 @@ test "every cake suits its occasion, and has a fair answer that needs the knife"
 
   expect puzzle.cake.size == occasion.slices and puzzle.guests.size == occasion.guests
   expect Topping.all.count(topping => cake.amount(puzzle.cake, topping) > 0) == occasion.toppings
+  expect puzzle.guests.all(guest => guest.feelings.count(feeling => feeling is :loves) == 1)
   expect puzzle.fits(answer) and not model_envious(puzzle, answer).has(true)
   expect model_envious(puzzle, Division.even(occasion.slices, occasion.guests)).has(true)
 }

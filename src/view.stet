@@ -4,6 +4,7 @@ import extra/tui { Frame, Key }
 import ./app { Action, App }
 import ./cake_view
 import ./guests_view
+import ./help_view
 import ./occasion { max_stars }
 import ./paint { ink }
 
@@ -20,6 +21,9 @@ table action_for(key: Key) -> Action? {
   :enter or :char(' ')        => :serve
   :char('u')                  => :undo
   :char('n')                  => :next_party
+  :char('g')                  => :ask_to_give_up
+  :char('y')                  => :confirm
+  :char('?')                  => :help
   :char('1')                  => :hand(0)
   :char('2')                  => :hand(1)
   :char('3')                  => :hand(2)
@@ -39,7 +43,8 @@ pub fn show(edit game: App) {
 
     ui.intercept_keys(event => {
       :key(key, :plain) = event else return false
-      game.act(action_for(key) else return false)
+      if key == :char('q') and game.notice is none { return false }
+      game.act(action_for(key))
       true
     })
 
@@ -48,6 +53,9 @@ pub fn show(edit game: App) {
 }
 
 fn draw(edit frame: Frame, game: App) {
+  paint.fill(edit frame)
+  if game.notice == :help { return help_view.draw(edit frame) }
+
   // A tall screen has room for a blank row after each guest.
   guests = game.party.occasion.guests
   guest_rows = guests_view.min_rows(guests) + if frame.rows >= roomy_rows { guests } else { 0 }
@@ -57,7 +65,6 @@ fn draw(edit frame: Frame, game: App) {
   wide = frame.columns
   narrow = min(wide, guests_view.max_columns)
 
-  paint.fill(edit frame)
   band(edit frame, 0, 1, wide, (edit part) => draw_title(edit part, game))
   band(edit frame, 1, middle, wide, (edit part) => cake_view.draw(edit part, game))
   band(edit frame, middle, footer, narrow, (edit part) => guests_view.draw(edit part, game.party))
@@ -83,6 +90,11 @@ fn draw_title(edit frame: Frame, game: App) {
 
 fn status(game: App) -> Text {
   current = game.party
+  if game.notice == :give_up_question { return "Give up on this cake, and see a fair answer?" }
+  if current.outcome == :gave_up {
+    return "Here's one way to leave nobody envious. No stars this time."
+  }
+
   if current.outcome == :won { return congratulations(game) }
 
   serving = current.last_serving
@@ -90,7 +102,13 @@ fn status(game: App) -> Text {
   if not current.is_as_served() { return "Serve again when you're ready." }
 
   envious = serving.remarks.count(said => said.is_envious)
-  "{envious.with_noun("guest wants", "guests want")} another plate. Slide a cut or swap some pieces."
+  advice = if current.servings > current.occasion.par {
+    "Keep going, or press g to give up."
+  } else {
+    "Slide a cut or swap some pieces."
+  }
+
+  "{envious.with_noun("guest wants", "guests want")} another plate. {advice}"
 }
 
 fn congratulations(game: App) -> Text {
@@ -105,6 +123,10 @@ fn congratulations(game: App) -> Text {
 }
 
 fn key_hints(game: App) -> List<(Text, Text)> {
+  if game.notice == :give_up_question {
+    return [("y", "give up"), ("any other key", "keep cutting")]
+  }
+
   if game.party.outcome is not none {
     next = game.next_occasion()
     return [
@@ -119,6 +141,7 @@ fn key_hints(game: App) -> List<(Text, Text)> {
     ("1-{game.party.occasion.guests}", "hand it to"),
     ("Enter", "serve"),
     ("u", "undo"),
+    ("?", "help"),
     ("q", "quit"),
   ]
 }

@@ -177,3 +177,38 @@ test "each win leads to the next party, and the stars add up" {
 
   expect game.party.occasion == :wedding and game.party.servings == 0
 }
+
+test "giving up needs a yes, earns nothing, and leads to a new cake for the same party" {
+  var game = App.new(1, :lunch)
+  opening = press(edit game, "")
+  secrets = peek(game)
+  expect press(edit game, "y") == opening
+  expect press(edit game, "g").contains("Give up")
+  expect press(edit game, "\r") == opening
+  expect press(edit game, "gy").contains("No stars") and secrets.is_fair(game.party.division)
+  expect press(edit game, "n").contains("★ 0")
+  expect game.party.occasion == :lunch and peek(game) != secrets
+}
+
+test "any key closes the help, and does nothing else" {
+  var game = App.new(1, :wedding)
+  opening = press(edit game, "")
+  expect opening.contains("? help  q quit")
+  expect press(edit game, "?").contains("HOW TO PLAY")
+  expect press(edit game, each("\r", "x", "y", "q", left)) == opening
+}
+
+test "no keys break the screen, at any size" (
+  occasion: Occasion,
+  choices: List<u8>,
+  size: (u8, u8),
+) {
+  set_time_limit(120s)
+  keys = "h hhhhh l lllll j k 1 2 3 4 5 \r u n g gy ?".split(' ').list()
+  var game = App.new(u64(choices.size), occasion)
+  for choice in choices {
+    screen = press(edit game, keys[choice % keys.size], (80 + Int(size.0), 24 + Int(size.1) / 4))
+    expect screen.contains("Servings") or screen.contains("HOW TO PLAY")
+    expect game.selected < game.party.occasion.guests
+  }
+}
