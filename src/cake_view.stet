@@ -2,6 +2,7 @@
 import extra/tui { Color, Frame, Style }
 import ./app { App }
 import ./cake { Slice, spots_per_slice }
+import ./decorations
 import ./division { Division }
 import ./family
 import ./paint { centered, crumb, ink, sponge }
@@ -39,11 +40,15 @@ fn Shape.rows(self) -> Int {
   1 + @cake_rows() + 1 + if @shows_hair { 3 } else { 2 }
 }
 
-pub fn draw(edit frame: Frame, game: App) {
+pub fn draw(edit frame: Frame, game: App, time: Duration) {
   shape = shape_for(frame.rows - spots_per_slice - min_other_rows)
   top = (frame.rows - shape.rows()) / 2 + 1
   slices = game.party.cake()
   cuts = game.party.division
+  is_cutting = game.party.outcome is none
+
+  if top > decorations.bunting_rows { decorations.draw_bunting(edit frame) }
+  if game.party.outcome == :won { decorations.draw_confetti(edit frame, time) }
 
   // Each slice has a column on its left, which is where a cut would go.
   span = frame.columns - 2 * margin - 1
@@ -54,11 +59,14 @@ pub fn draw(edit frame: Frame, game: App) {
 
   edges = cuts.edges.map(edge => columns[edge])
   for edge, column in edges {
-    gap = if edge == game.knife() { "┃" } else { " " }
+    gap = if is_cutting and edge == game.knife() { "┃" } else { " " }
     for row in top..top + shape.cake_rows() { frame.put(column, row, gap, ink(paint.gold)) }
   }
 
-  centered(edit frame, edges[game.knife()], top - 1, "◄ █ ►", ink(paint.gold))
+  if is_cutting {
+    centered(edit frame, edges[game.knife()], top - 1, "◄ █ ►", ink(paint.gold))
+  }
+
   draw_plates(edit frame, game, edges, top + shape.cake_rows(), shape)
 }
 
@@ -101,7 +109,7 @@ fn draw_plates(edit frame: Frame, game: App, edges: [Int], row: Int, shape: Shap
     guest = game.party.division.holder(piece)
     relative = family.seated(guest)
     style = ink(relative.color)
-    is_selected = piece == game.selected
+    is_selected = piece == game.selected and game.party.outcome is none
 
     inside = edges[piece + 1] - edges[piece] - 3
     dish = if is_selected { "╚{"═".repeat(inside)}╝" } else { "╰{"─".repeat(inside)}╯" }
@@ -125,6 +133,7 @@ fn draw_plates(edit frame: Frame, game: App, edges: [Int], row: Int, shape: Shap
 
 // An envious guest looks toward the plate that they want.
 fn face(current: Party, guest: Size) -> Str {
+  if current.outcome is not none { return "(^u^)" }
   serving = current.last_serving else return "(o.o)"
   if not current.is_as_served() { return "(o.o)" }
 

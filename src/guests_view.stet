@@ -51,7 +51,7 @@ pub fn draw(edit frame: Frame, current: Party) {
 }
 
 fn heading(current: Party) -> Text {
-  if current.outcome is not none { return "Piece of" }
+  if current.outcome is not none { return "Piece:" }
   if current.servings == 0 { return "Nobody has had a taste yet." }
   if current.is_as_served() { return "The guests say:" }
   "At the last serving, before your changes:"

@@ -3,6 +3,7 @@ import extra/term_ui as ui
 import extra/tui { Frame, Key }
 import ./app { Action, App }
 import ./cake_view
+import ./decorations
 import ./guests_view
 import ./help_view
 import ./occasion { max_stars }
@@ -48,11 +49,14 @@ pub fn show(edit game: App) {
       true
     })
 
-    ui.canvas((edit frame) => draw(edit frame, game))
+    // The timer's only job is to make the view run again.
+    if game.party.outcome == :won { _ = ui.every("confetti", decorations.confetti_beat) }
+    time = ui.elapsed()
+    ui.canvas((edit frame) => draw(edit frame, game, time))
   })
 }
 
-fn draw(edit frame: Frame, game: App) {
+fn draw(edit frame: Frame, game: App, time: Duration) {
   paint.fill(edit frame)
   if game.notice == :help { return help_view.draw(edit frame) }
 
@@ -66,7 +70,7 @@ fn draw(edit frame: Frame, game: App) {
   narrow = min(wide, guests_view.max_columns)
 
   band(edit frame, 0, 1, wide, (edit part) => draw_title(edit part, game))
-  band(edit frame, 1, middle, wide, (edit part) => cake_view.draw(edit part, game))
+  band(edit frame, 1, middle, wide, (edit part) => cake_view.draw(edit part, game, time))
   band(edit frame, middle, footer, narrow, (edit part) => guests_view.draw(edit part, game.party))
   band(edit frame, footer, frame.rows, narrow, (edit part) => draw_footer(edit part, game))
 }

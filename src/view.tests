@@ -212,3 +212,12 @@ test "no keys break the screen, at any size" (
     expect game.selected < game.party.occasion.guests
   }
 }
+
+test "confetti falls after a win, and the knife is put away" {
+  var game = App.new(1, :tea)
+  arrange(edit game, solver.fair_answers(peek(game))[0])
+  cutting = press(edit game, "")
+  won = press(edit game, "\r")
+  expect cutting.contains("┃") and not cutting.contains("·")
+  expect won.contains("·") and not won.contains("┃")
+}
