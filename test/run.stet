@@ -1,9 +1,6 @@
 // Types into the built program, PROGRAM, on a terminal of its own, and checks what it draws.
-//
-// Keep this to starting, a key or two and quitting. Test whole screens with a ui.Session.
 import exec
 import net
-import settings
 import tasks
 import extra/tui
 
@@ -15,25 +12,49 @@ fn wait_for(terminal: net.Conn, edit screen: tui.Pane, text: Str) {
   }
 }
 
-fn main() {
-  program = settings.program("PROGRAM") else panic("PROGRAM isn't set")
+// Each step has keys to type, and the text that they should bring up.
+fn play(party: Int, seed: Int, size: (tui.Dimension, tui.Dimension), steps: [(Text, Text)]) {
+  (columns, rows) = size
+  program = Env.get("PROGRAM") else panic("PROGRAM isn't set")
   options = exec.Start {
     input: :terminal,
     output: :terminal,
-    rows: 24,
-    columns: 80,
+    rows,
+    columns,
     input_permit: exec.any_input(),
   }
 
-  :started(child) = exec.start(program, options) else panic("it didn't start")
+  :started(child) =
+    exec.start("{program} --party {party} --seed {seed}", options) else panic("it didn't start")
   terminal = Exec.stream(child, :input) else panic("it has no terminal")
-  var screen = tui.Pane.new(80, 24, 0)
-  wait_for(terminal, edit screen, "═1═")
-  terminal.add("2".bytes)
-  wait_for(terminal, edit screen, "═2═")
+  var screen = tui.Pane.new(columns, rows, 0)
+  wait_for(terminal, edit screen, "Servings 0")
+  for (keys, text) in steps {
+    terminal.add(keys.bytes)
+    wait_for(terminal, edit screen, text)
+  }
+
   terminal.add("q".bytes)
 
   // Read to the end, since it can't end while the terminal's buffer is full.
   while tasks.limit_waits(10s, () => terminal.next()) is not none {}
   if not exec.wait_for_end(child) is :exited(0) { panic("it didn't end cleanly") }
+}
+
+fn main() {
+  // This game was worked out by hand from its clues. Grandpa ends up with an exact tie.
+  play(2, 11, (80, 24), [
+    ("\r", "It has less lemon. I hate it!"),
+    ("\x1b[D\x1b[D3\x1b[Bhh\r", "2 guests want another plate"),
+    ("3\r", "No envy, in 3 servings!"),
+    ("n", "The Picnic"),
+  ])
+
+  // The largest party, many times over, on a large screen.
+  var weddings = List<(Text, Text)>()
+  for _ in 0..50 {
+    weddings += [("\r", "Servings 1"), ("gy", "No stars"), ("n", "Their tastes are secret")]
+  }
+
+  play(7, 1, (300, 90), weddings)
 }
