@@ -10,7 +10,7 @@ pub table Occasion | title: Str | guests: Size | slices: Size | toppings: Size |
   picnic   | "The Picnic"      | 3 | 15 | 4 | 1 | 1 | 2 | 4  | 6
   birthday | "The Birthday"    | 4 | 16 | 4 | 1 | 1 | 0 | 20 | 7
   feast    | "Midwinter Feast" | 4 | 18 | 5 | 1 | 1 | 2 | 10 | 8
-  reunion  | "The Reunion"     | 5 | 19 | 5 | 1 | 1 | 0 | 40 | 9
+  reunion  | "The Reunion"     | 5 | 19 | 5 | 1 | 1 | 0 | 24 | 9
   wedding  | "The Wedding"     | 5 | 19 | 6 | 2 | 2 | 2 | 15 | 12
 }
 
