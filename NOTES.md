@@ -11,3 +11,17 @@
 5. Every clue is true.
 6. Tastes are secret until the party is over, apart from what the clues have told me.
 7. The whole cake is served, and each guest gets one piece of their own.
+
+## Other rules
+- Cuts fall only between slices, and a cut stops one slice short of its neighbor.
+- The knife is in the cut on the chosen piece's right, or on its left for the last piece.
+- A party opens with nearly equal pieces, and those cuts are never fair, whoever gets which.
+- Each guest loves exactly one topping, and no two guests have all the same tastes.
+- An envious guest names the plate that's worth most to them, and something that makes it better.
+- A guest mentions a taste that's still secret if one bears on their choice, and otherwise what matters most.
+- Serving again without changing anything does nothing, and isn't counted.
+- A win earns three stars within par, two within twice par, and otherwise one. Servings are unlimited.
+- Giving up earns no stars, and is followed by a new cake for the same party.
+- After the seventh party, it repeats with new cakes.
+- Nothing is saved between games.
+- While the window is too small, the party waits, and only quitting works.
