@@ -99,6 +99,8 @@ pub proof fn any_cuts_can_be_reached(from: Division, to: Division) {
     from.edges[cut] == to.edges[cut] or can_approach(from, to)
   } by {
     blocked_on_right(from, to, cut)
+
+    // A cut that has to go left is the mirror image.
     blocked_on_left(from, to, cut)
   }
 }
