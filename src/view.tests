@@ -198,16 +198,21 @@ test "any key closes the help, and does nothing else" {
   expect press(edit game, each("\r", "x", "y", "q", left)) == opening
 }
 
+// These reach every layout. test/run.stet plays on a far larger screen.
+type Columns = Int where 80 <= it <= 130
+type Rows = Int where 24 <= it <= 50
+type Choices = List<u8> where it.size <= 50
+
 test "no keys break the screen, at any size" (
   occasion: Occasion,
-  choices: List<u8>,
-  size: (u8, u8),
+  choices: Choices,
+  size: (Columns, Rows),
 ) {
   set_time_limit(120s)
   keys = "h hhhhh l lllll j k 1 2 3 4 5 \r u n g gy ?".split(' ').list()
   var game = App.new(u64(choices.size), occasion)
   for choice in choices {
-    screen = press(edit game, keys[choice % keys.size], (80 + Int(size.0), 24 + Int(size.1) / 4))
+    screen = press(edit game, keys[choice % keys.size], (size.0, size.1))
     expect screen.contains("Servings") or screen.contains("HOW TO PLAY")
     expect game.selected < game.party.occasion.guests
   }
