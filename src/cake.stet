@@ -10,6 +10,7 @@ pub data Slice { spots: [Topping?; spots_per_slice] = [none; spots_per_slice] }
 
 pub fn Slice.amount(self, topping: Topping) -> Int {
   claim 0 <= result <= spots_per_slice
+  claim result == @spots.count_of(some(topping))
 
   @spots.count(spot => spot == topping)
 }
@@ -18,6 +19,7 @@ pub fn Slice.amount(self, topping: Topping) -> Int {
 pub fn amount(piece: [Slice], topping: Topping) -> Int {
   claim never panics
   claim 0 <= result <= piece.size * spots_per_slice
+  claim result == piece.sum(slice => slice.spots.count_of(some(topping)))
 
   piece.sum(slice => slice.amount(topping))
 }

@@ -13,13 +13,19 @@ pub fn plate(cake: [Slice], division: Division, guest: Size) -> [Slice] {
   cake[division.edges[piece]..division.edges[piece + 1]]
 }
 
+// Whether the last piece ends where the cake does, and there's a plate for each guest.
 pub fn Puzzle.fits(self, division: Division) -> Bool {
+  claim result == (division.edges.last() == @cake.size and division.plates.size == @guests.size)
+
   division.slices() == @cake.size and division.guests() == @guests.size
 }
 
 // What the owner's plate is worth by the judge's tastes.
 pub fn Puzzle.worth(self, division: Division, judge: Size, owner: Size) -> Int {
   require @fits(division), judge < @guests.size, owner < @guests.size
+  spec piece = division.plates[owner]
+  claim result
+    == @guests[judge].stated_worth(@cake[division.edges[piece]..division.edges[piece + 1]])
 
   @guests[judge].worth(plate(@cake, division, owner))
 }
