@@ -49,11 +49,43 @@ pub spec fn Remark.is_true(self, puzzle: Puzzle, division: Division, guest: Size
     and @is_envious == not puzzle.is_content(division, guest)
     and @is_envious
       == (puzzle.worth(division, guest, @other) > puzzle.worth(division, guest, guest))
+    // No plate is worth more to them than the one that they'd take.
+    and every owner in 0..count {
+      puzzle.worth(division, guest, owner) <= puzzle.worth(division, guest, taken)
+    }
+    and not (@is_envious and @clue is :taste(_, :ignores))
     and @clue.is_true(
       puzzle.guests[guest],
       plate(puzzle.cake, division, taken),
       plate(puzzle.cake, division, left),
     )
+}
+
+// How telling a clue is: first whether it gives away a secret, and then how much it counts toward
+// the guest's choice.
+spec fn Clue.rank(self, guest: Tastes, notes: Notes, taken: [Slice], left: [Slice]) -> (Bool, Int) {
+  match self {
+    :taste(topping, _) => (
+      notes.feeling(topping) is none,
+      (amount(taken, topping) - amount(left, topping)) * guest.stated_points(topping),
+    )
+    :bigger => (false, taken.size - left.size)
+    :tie => (false, 0)
+  }
+}
+
+spec fn Remark.rank(
+  self,
+  puzzle: Puzzle,
+  division: Division,
+  guest: Size,
+  notes: Notes,
+) -> (Bool, Int) {
+  require @is_true(puzzle, division, guest)
+
+  (own, theirs) = (plate(puzzle.cake, division, guest), plate(puzzle.cake, division, @other))
+  (taken, left) = if @is_envious { (theirs, own) } else { (own, theirs) }
+  @clue.rank(puzzle.guests[guest], notes, taken, left)
 }
 
 // A clue that a guest could give. `points` is how much it counts toward their choice.
@@ -71,6 +103,13 @@ fn best_reason(
 ) -> Reason {
   proved require guest.worth(taken) >= guest.worth(left)
   claim result.clue.is_true(guest, taken, left)
+  claim not (is_envious and result.clue is :taste(_, :ignores))
+  claim (result.is_news, result.points) == result.clue.rank(guest, notes, taken, left)
+  claim every clue: Clue {
+    if clue.is_true(guest, taken, left) and not (is_envious and clue is :taste(_, :ignores)) {
+      clue.rank(guest, notes, taken, left) <= (result.is_news, result.points)
+    }
+  }
 
   // If nothing speaks for the plate that's taken, then it can't be worth more, so it's a tie.
   var best = Reason { clue: :tie }
@@ -87,6 +126,15 @@ fn best_reason(
         }
     } else {
       best.clue.is_true(guest, taken, left)
+    }
+
+    invariant (best.is_news, best.points) == best.clue.rank(guest, notes, taken, left)
+    invariant (false, max(taken.size - left.size, 0)) <= (best.is_news, best.points)
+    invariant every seen in Topping.all[..at] {
+      clue = Clue.taste(seen, guest.feeling(seen))
+      if clue.is_true(guest, taken, left) and not (is_envious and guest.feeling(seen) is :ignores) {
+        clue.rank(guest, notes, taken, left) <= (best.is_news, best.points)
+      }
     }
 
     feeling = guest.feeling(topping)
@@ -109,6 +157,14 @@ pub fn react(puzzle: Puzzle, division: Division, guest: Size, notes: Notes) -> R
   require puzzle.fits(division), guest < puzzle.guests.size
   claim result.is_true(puzzle, division, guest)
 
+  // Nothing else that they could truly say is more telling. An envious guest keeps to one plate.
+  claim every unsaid: Remark {
+    if unsaid.is_true(puzzle, division, guest)
+        and (not result.is_envious or unsaid.other == result.other) {
+      unsaid.rank(puzzle, division, guest, notes) <= result.rank(puzzle, division, guest, notes)
+    }
+  }
+
   own = plate(puzzle.cake, division, guest)
   if puzzle.envied(division, guest) is some(rival) {
     wanted = plate(puzzle.cake, division, rival)
@@ -118,6 +174,19 @@ pub fn react(puzzle: Puzzle, division: Division, guest: Size, notes: Notes) -> R
 
   var best: (Size, Reason)? = none
   for other in 0..puzzle.guests.size {
+    invariant if best is some((named, reason)) {
+      said = Remark { is_envious: false, other: named, clue: reason.clue }
+      said.is_true(puzzle, division, guest)
+        and said.rank(puzzle, division, guest, notes) == (reason.is_news, reason.points)
+    }
+
+    invariant every unsaid: Remark {
+      if unsaid.is_true(puzzle, division, guest) and unsaid.other < other {
+        best is some((_, reason))
+          and unsaid.rank(puzzle, division, guest, notes) <= (reason.is_news, reason.points)
+      }
+    }
+
     if other == guest { continue }
     theirs = plate(puzzle.cake, division, other)
     reason = best_reason(puzzle.guests[guest], notes, own, theirs, is_envious: false)

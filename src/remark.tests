@@ -1,4 +1,4 @@
-import ./samples { cake_of, divided, tastes_of }
+import ./samples { cake_of, divided, family, tastes_of }
 
 // What a guest says when they're handed `own`, and the only other guest gets `theirs`.
 fn remark_on(own: Str, theirs: Str, guest: Tastes, notes: Notes = Notes {}) -> Remark {
@@ -31,4 +31,10 @@ test "a guest says what matters most, unless they've said it before" {
   expect remark_on(".", "fx", guest, notes) == envious(:taste(:frosting, :likes))
   notes.feelings[Int(Topping.frosting)] = :likes
   expect remark_on(".", "fx", guest, notes) == envious(:taste(:chocolate, :loves))
+}
+
+test "an envious guest names the best plate, and not just a better one" {
+  // The cherry lover's own plate is worth 1, and the others 3 and 17.
+  expect react(family(), divided([0, 2, 5, 6], [2, 1, 0]), 0, Notes {}).other == 2
+  expect react(family(), divided([0, 2, 5, 6], [2, 0, 1]), 0, Notes {}).other == 1
 }
