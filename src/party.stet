@@ -32,7 +32,39 @@ pub type Party {
   claim is_true_notebook(@notebook, @puzzle.guests)
   claim if @last_serving is some(serving) { serving.is_true(@puzzle) }
   // The cake and the tastes never change.
-  claim every method { identical(@puzzle, old @puzzle) }
+  claim every method {
+    identical(@puzzle, old @puzzle) and @occasion == old @occasion
+  }
+  // A taste is in the notebook once a clue has named it, and no sooner.
+  claim every guest, notes in @notebook {
+    every topping: Topping {
+      if was_named(@last_serving, guest, topping) { notes.feeling(topping) is not none }
+    }
+  }
+  claim every method {
+    every guest, notes in @notebook {
+      every topping: Topping {
+        was_known = (old @notebook)[guest].feeling(topping) is not none
+        (notes.feeling(topping) is not none)
+          == (was_known or was_named(@last_serving, guest, topping))
+      }
+    }
+  }
+  // New clues always cost a serving.
+  claim every method {
+    @last_serving == old @last_serving or @servings == old @servings + 1
+  }
+  // Once the secrets are out, there's no going back to the cake.
+  claim every method {
+    if old @outcome is not none { identical(self, old self) }
+  }
+
+spec fn was_named(serving: Serving?, guest: Size, topping: Topping) -> Bool {
+  serving is some(served)
+    and served.remarks.get(guest) is some(said)
+    and said.clue is :taste(named, _)
+    and named == topping
+}
 
 spec fn is_true_notebook(notebook: [Notes], guests: [Tastes]) -> Bool {
   notebook.size == guests.size and every guest, notes in notebook { notes.is_true(guests[guest]) }
@@ -43,7 +75,16 @@ spec fn Serving.is_true(self, puzzle: Puzzle) -> Bool {
     and every guest, said in @remarks { said.is_true(puzzle, @division, guest) }
 }
 
+// Whether nothing has been served, and nothing given away.
+pub spec fn Party.is_fresh(self) -> Bool {
+  @outcome is none and @servings == 0 and @last_serving is none and every notes in @notebook {
+    every topping: Topping { notes.feeling(topping) is none }
+  }
+}
+
 pub fn Party.new(occasion: Occasion, edit rng: Rng) -> Party {
+  claim result.occasion == occasion and result.is_fresh()
+
   (puzzle, answer) = bakery.bake(occasion, edit rng)
   division = Division.even(puzzle.cake.size, puzzle.guests.size)
   notebook = List.filled(puzzle.guests.size, Notes {})
@@ -59,6 +100,7 @@ pub fn Party.menu(self) -> List<Topping> {
 
 pub fn Party.revealed(self) -> Puzzle? {
   claim (result is none) == (@outcome is none)
+  claim if result is some(secrets) { secrets == @puzzle }
 
   if @outcome is none { none } else { @puzzle }
 }
@@ -67,6 +109,7 @@ pub fn Party.revealed(self) -> Puzzle? {
 pub fn Party.known_feeling(self, guest: Size, topping: Topping) -> Feeling? {
   require guest < @division.guests()
   claim if result is some(feeling) { feeling == @puzzle.guests[guest].feeling(topping) }
+  claim (result is none) == (@outcome is none and @notebook[guest].feeling(topping) is none)
 
   if @outcome is none { return @notebook[guest].feeling(topping) }
   @puzzle.guests[guest].feeling(topping)
@@ -118,4 +161,30 @@ pub fn Party.give_up(edit self) {
 
   @division = @answer
   @outcome = :gave_up
+}
+
+// Whether two parties in play differ in nothing but the guests' tastes and the baker's answer.
+pub spec fn Party.differs_only_in_secrets(self, other: Party) -> Bool {
+  @outcome is none
+    and other.outcome is none
+    and @occasion == other.occasion
+    and @puzzle.cake == other.puzzle.cake
+    and @division == other.division
+    and @notebook == other.notebook
+    and @servings == other.servings
+    and @last_serving == other.last_serving
+}
+
+// Nothing that a party in play gives out depends on a secret. A new method for the screen belongs
+// here too.
+pub proof fn secrets_are_kept(one: Party, other: Party) {
+  require one.differs_only_in_secrets(other)
+  claim one.cake() == other.cake() and one.menu() == other.menu()
+  claim one.is_as_served() == other.is_as_served()
+  claim one.revealed() == other.revealed()
+  claim every guest in 0..one.division.guests() {
+    every topping: Topping {
+      one.known_feeling(guest, topping) == other.known_feeling(guest, topping)
+    }
+  }
 }

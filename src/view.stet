@@ -8,6 +8,8 @@ import ./guests_view
 import ./help_view
 import ./occasion { max_stars }
 import ./paint { ink }
+import ./party { Party }
+import ./tastes { Tastes }
 
 // The largest party just fits in a standard terminal.
 const min_columns = 80
@@ -57,6 +59,11 @@ pub fn show(edit game: App) {
 }
 
 fn draw(edit frame: Frame, game: App, time: Duration) {
+  // Drawing gets at the tastes in just two ways, which `party.secrets_are_kept` covers: by asking
+  // what's known, and from `Party.revealed`. Nor can it peek by giving up on a copy of the party.
+  claim never uses Tastes.feeling except [Party.known_feeling, guests_view.draw_worths]
+  claim never uses Party.give_up
+
   paint.fill(edit frame)
   if game.notice == :help { return help_view.draw(edit frame) }
 
