@@ -30,8 +30,11 @@ pub type App {
 pub fn App.new(seed: u64, first: Occasion) -> App {
   var rng = random.new(seed)
   opening = Party.new(first, edit rng)
-  App { rng, party: opening }
+  App.of(opening, rng)
 }
+
+// Starts a game at this party. `rng` bakes the later cakes.
+pub fn App.of(take opening: Party, take rng: Rng) -> App { App { rng, party: opening } }
 
 // The knife is in the cut on the selected piece's right. The last piece only has one on its left.
 pub fn App.knife(self) -> Size { min(@selected + 1, @party.division.guests() - 1) }

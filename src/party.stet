@@ -86,6 +86,13 @@ pub fn Party.new(occasion: Occasion, edit rng: Rng) -> Party {
   claim result.occasion == occasion and result.is_fresh()
 
   (puzzle, answer) = bakery.bake(occasion, edit rng)
+  Party.of(occasion, puzzle, answer)
+}
+
+// Starts a party with a cake that's already baked.
+pub fn Party.of(occasion: Occasion, take puzzle: Puzzle, take answer: Division) -> Party {
+  proved require puzzle.is_envy_free(answer)
+
   division = Division.even(puzzle.cake.size, puzzle.guests.size)
   notebook = List.filled(puzzle.guests.size, Notes {})
   Party { occasion, puzzle, answer, division, notebook }

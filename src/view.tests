@@ -1,4 +1,5 @@
 // A Session runs the view with no terminal.
+import random
 import ./cake
 import ./division { Division }
 import ./family
@@ -7,17 +8,22 @@ import ./puzzle { Puzzle }
 import ./samples { model_worth }
 import ./solver
 import ./speech
+import ./tastes { Feeling }
 
 const up = "\x1b[A"
 const down = "\x1b[B"
 const right = "\x1b[C"
 const left = "\x1b[D"
 
-// Types the keys, and returns the text on the screen.
-fn press(edit game: App, keys: Str, size: (Int, Int) = (80, 24)) -> Text {
+fn frame_after(edit game: App, keys: Str, size: (Int, Int) = (80, 24)) -> Frame {
   var session = ui.Session.new(size)
   session.send_keys(keys)
-  session.render((edit provider) => with ui.View = edit provider { show(edit game) }).text()
+  session.render((edit provider) => with ui.View = edit provider { show(edit game) })
+}
+
+// Types the keys, and returns the text on the screen.
+fn press(edit game: App, keys: Str, size: (Int, Int) = (80, 24)) -> Text {
+  frame_after(edit game, keys, size).text()
 }
 
 test "the arrows choose a piece and slide its cut, and a digit hands it over" {
@@ -225,4 +231,43 @@ test "confetti falls after a win, and the knife is put away" {
   won = press(edit game, "\r")
   expect cutting.contains("┃") and not cutting.contains("·")
   expect won.contains("·") and not won.contains("┃")
+}
+
+// Games that are like this one but for one taste, and for the answer and the cakes to come.
+fn twins(game: App) -> List<App> {
+  secrets = peek(game)
+  var games = List<App>()
+  for guest, eater in secrets.guests {
+    for topping in game.party.menu() {
+      var twin = copy secrets
+      twin.guests[guest].feelings[Int(topping)] =
+        Feeling.all[(Int(eater.feeling(topping)) + 1) % Feeling.all.size]
+      answer = solver.fair_answers(twin).last() else continue
+      games.push(App.of(Party.of(game.party.occasion, twin, answer), random.new(0)))
+    }
+  }
+
+  games
+}
+
+test "other tastes make no difference to any cell or color, until a guest says something else" {
+  set_time_limit(120s)
+  var game = App.new(u64(each(0..2)), :feast), others = twins(game)
+
+  // Going back and forth draws out few clues, so some secrets outlast twice the par.
+  keys = "x j 3 ? x g x \r h u k l l l u" + " l\r h\r".repeat(8)
+  for key in keys.split(' ') {
+    seen = frame_after(edit game, key).runs()
+    var still_alike = List<App>()
+    for edit other in others {
+      frame = frame_after(edit other, key)
+      if other.party.last_serving != game.party.last_serving { continue }
+      expect frame.runs() == seen
+      still_alike.push(other)
+    }
+
+    others = still_alike
+  }
+
+  expect game.party.outcome is none and game.party.servings == 17 and not others.is_empty()
 }
