@@ -1,6 +1,6 @@
 // Makes up a cake and its guests' tastes.
 import random { Rng }
-import ./cake { Slice, Topping, spots_per_slice }
+import ./cake { Slice, Topping, spots_per_slice, topping_kinds }
 import ./division { Division }
 import ./occasion { Occasion }
 import ./puzzle { Puzzle }
@@ -14,6 +14,11 @@ const max_answer_ratio = 3
 // fair answer at all, so this bakes until it gets one that suits the occasion.
 pub fn bake(occasion: Occasion, edit rng: Rng) -> (Puzzle, Division) {
   claim result.0.is_envy_free(result.1)
+  claim result.0.guests.size == occasion.guests and result.0.cake.size == occasion.slices
+  claim are_varied(result.0.guests)
+  claim if Division.even(occasion.slices, occasion.guests) returns even {
+    result.0.needs_other_cuts(even.edges)
+  }
 
   opening = Division.even(occasion.slices, occasion.guests)
   loop {
@@ -58,19 +63,39 @@ fn scatter(edit cake: List<Slice>, topping: Topping, handful: Int, edit rng: Rng
   }
 }
 
-// No two guests have quite the same tastes.
+// Each guest loves exactly one topping, and no two have all the same tastes.
+pub spec fn are_varied(guests: [Tastes]) -> Bool {
+  guests.all_distinct(guest => guest)
+    and every guest in guests { guest.feelings.count_of(:loves) == 1 }
+}
+
 fn invite(occasion: Occasion, menu: [Topping], edit rng: Rng) -> List<Tastes> {
+  proved require menu.all_distinct(topping => topping)
+  claim result.size == occasion.guests and are_varied(result)
+
   feelings = [Feeling.loves]
     + List.filled(occasion.likes, Feeling.likes)
     + List.filled(occasion.hates, Feeling.hates)
 
   var guests = List<Tastes>()
   while guests.size < occasion.guests {
+    invariant guests.size <= occasion.guests and are_varied(guests)
+
     // Rivals all keep the menu's first topping as the one that they love.
     var order = copy menu, guest = Tastes {}
     kept = if guests.size < occasion.rivals { 1 } else { 0 }
     rng.shuffle(edit order[kept..])
-    for at, feeling in feelings { guest.feelings[Int(order[at])] = feeling }
+    prove is_permutation(order, menu)
+    prove order.all_distinct(topping => topping)
+    for at, feeling in feelings {
+      invariant every i in 0..topping_kinds {
+        (guest.feelings[i] == :loves) == (at > 0 and i == Int(order[0]))
+      }
+
+      guest.feelings[Int(order[at])] = feeling
+    }
+
+    prove guest.feelings.count_of(:loves) == 1
     guests.push_unique(guest)
   }
 

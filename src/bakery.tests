@@ -19,3 +19,23 @@ test "later parties never have fewer guests, slices or toppings" {
   expect later.toppings >= earlier.toppings
   expect later.guests + later.toppings > earlier.guests + earlier.toppings
 }
+
+test "guests feel about the cake's own toppings as the occasion says, and rivals share a love" {
+  occasion = each(Occasion.all)
+  var rng = random.new(each(5..8))
+  (puzzle, _) = bake(occasion, edit rng)
+
+  on_cake = Topping.all.filter(topping => cake.amount(puzzle.cake, topping) > 0)
+  for guest in puzzle.guests {
+    expect puzzle.guests.count(other => other == guest) == 1
+    counts = [Feeling.loves, :likes, :hates].map(feeling => {
+      on_cake.count(topping => guest.feeling(topping) == feeling)
+    })
+
+    expect counts == [1, occasion.likes, occasion.hates]
+  }
+
+  expect on_cake.any(topping => {
+    puzzle.guests.count(guest => guest.feeling(topping) is :loves) >= occasion.rivals
+  })
+}

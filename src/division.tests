@@ -27,3 +27,11 @@ test "an empty piece, a shared piece and leftovers are refused" {
   expect Division.of([1, 2, 4], [1, 0]) is none
   expect Division.of([0, 1, 2, 4], [1, 0]) is none
 }
+
+test "an even division's pieces are within a slice of each other" {
+  (slices, guests) = (each(5..20), each(2..6))
+  edges = Division.even(slices, guests).edges
+  for piece in 0..guests {
+    expect slices / guests <= edges[piece + 1] - edges[piece] <= slices.ceil_div(guests)
+  }
+}

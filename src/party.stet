@@ -26,6 +26,7 @@ pub type Party {
 }
   // There's always a fair answer, and the player is cutting the same cake for the same guests.
   claim @puzzle.is_envy_free(@answer) and @puzzle.fits(@division)
+  claim @puzzle.guests.size == @occasion.guests
   // A party never ends with anyone envious.
   claim if @outcome is not none { @puzzle.is_envy_free(@division) }
   // Everything that the player has been told is true.
@@ -84,6 +85,8 @@ pub spec fn Party.is_fresh(self) -> Bool {
 
 pub fn Party.new(occasion: Occasion, edit rng: Rng) -> Party {
   claim result.occasion == occasion and result.is_fresh()
+  claim bakery.are_varied(result.puzzle.guests)
+  claim result.puzzle.needs_other_cuts(result.division.edges)
 
   (puzzle, answer) = bakery.bake(occasion, edit rng)
   Party.of(occasion, puzzle, answer)
@@ -91,7 +94,7 @@ pub fn Party.new(occasion: Occasion, edit rng: Rng) -> Party {
 
 // Starts a party with a cake that's already baked.
 pub fn Party.of(occasion: Occasion, take puzzle: Puzzle, take answer: Division) -> Party {
-  proved require puzzle.is_envy_free(answer)
+  proved require puzzle.is_envy_free(answer) and puzzle.guests.size == occasion.guests
 
   division = Division.even(puzzle.cake.size, puzzle.guests.size)
   notebook = List.filled(puzzle.guests.size, Notes {})

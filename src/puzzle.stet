@@ -40,6 +40,13 @@ pub spec fn Puzzle.is_envy_free(self, division: Division) -> Bool {
   @fits(division) and every guest in 0..@guests.size { @is_content(division, guest) }
 }
 
+// Whether these edges leave someone envious, whoever gets which piece.
+pub spec fn Puzzle.needs_other_cuts(self, edges: [Size]) -> Bool {
+  every division: Division {
+    if division.edges == edges { not @is_envy_free(division) }
+  }
+}
+
 // Returns whose plate the guest would most like to have, or none if they're content.
 pub fn Puzzle.envied(self, division: Division, guest: Size) -> Size? {
   require @fits(division), guest < @guests.size
