@@ -53,8 +53,11 @@ pub fn Division.guests(self) -> Size { @plates.size }
 pub fn Division.slices(self) -> Size { @edges[@plates.size] }
 
 pub fn Division.holder(self, piece: Size) -> Size {
+  require piece < @guests()
+  claim never panics
   claim result < @guests() and @plates[result] == piece
 
+  proof pigeonhole_in_range(@plates, held => held, 0, @guests())
   @plates.find(piece) else panic("every piece is on a plate")
 }
 
@@ -65,9 +68,29 @@ pub fn Division.can_slide(self, cut: Size, direction: Direction) -> Bool {
   @edges[cut - 1] < @edges[cut] + direction.step < @edges[cut + 1]
 }
 
+// Whether this is `before` with one cut a slice further that way, unless that would empty a piece.
+pub spec fn Division.is_slid(self, before: Division, cut: Int, direction: Direction) -> Bool {
+  if not 1 <= cut < before.guests() { return false }
+  wanted = before.edges[cut] + if direction is :left { -1 } else { 1 }
+
+  @plates == before.plates and every edge, at in before.edges {
+    @edges[edge]
+      == if edge == cut and not before.edges.any(taken => taken == wanted) { wanted } else { at }
+  }
+}
+
+// Whether this is `before` with the guest holding the piece, and its holder holding the guest's.
+pub spec fn Division.is_handed(self, before: Division, piece: Size, guest: Size) -> Bool {
+  @edges == before.edges and guest < before.guests() and every other, had in before.plates {
+    @plates[other]
+      == if other == guest { piece } else if had == piece { before.plates[guest] } else { had }
+  }
+}
+
 // Moves one cut by a slice, if there's room. A cut has the number of the piece on its right.
 pub fn Division.slide(edit self, cut: Size, direction: Direction) {
   require 1 <= cut < @guests()
+  claim @is_slid(old self, cut, direction)
   claim @plates == old @plates
   claim every edge in 0..@edges.size {
     moves = edge == cut and (old self).can_slide(cut, direction)
@@ -80,10 +103,7 @@ pub fn Division.slide(edit self, cut: Size, direction: Direction) {
 // Gives the piece to the guest. Whoever had it gets the guest's old one.
 pub fn Division.hand(edit self, piece: Size, guest: Size) {
   require piece < @guests(), guest < @guests()
-  claim @edges == old @edges and @plates[guest] == piece
-  claim every other, had in old @plates {
-    if other != guest and had != piece { @plates[other] == had }
-  }
+  claim @is_handed(old self, piece, guest)
 
   holder = @holder(piece)
   @plates.swap(holder, guest)

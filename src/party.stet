@@ -29,6 +29,12 @@ pub type Party {
   claim @puzzle.guests.size == @occasion.guests
   // A party never ends with anyone envious.
   claim if @outcome is not none { @puzzle.is_envy_free(@division) }
+  // A fair serving never goes unrewarded, and a win takes one.
+  claim if @last_serving is some(serving) {
+    @puzzle.is_envy_free(serving.division) == (@outcome == :won)
+  } else {
+    @outcome != :won
+  }
   // Everything that the player has been told is true.
   claim is_true_notebook(@notebook, @puzzle.guests)
   claim if @last_serving is some(serving) { serving.is_true(@puzzle) }
@@ -126,16 +132,42 @@ pub fn Party.known_feeling(self, guest: Size, topping: Topping) -> Feeling? {
 }
 
 // Whether the guests' last remarks are about the cake as it stands.
-pub fn Party.is_as_served(self) -> Bool { @last_serving?.division == @division }
+pub fn Party.is_as_served(self) -> Bool {
+  claim result
+    == (@last_serving is some(serving)
+      and serving.division.edges == @division.edges
+      and serving.division.plates == @division.plates)
+
+  @last_serving?.division == @division
+}
+
+// Whether the cake and the tastes are the same.
+pub spec fn Party.has_puzzle_of(self, other: Party) -> Bool {
+  identical(@puzzle, other.puzzle) and @occasion == other.occasion
+}
+
+// Whether nothing has changed since `before` but the cuts and the plates.
+pub spec fn Party.is_only_rearranged(self, before: Party) -> Bool {
+  @has_puzzle_of(before)
+    and @notebook == before.notebook
+    and @servings == before.servings
+    and @last_serving == before.last_serving
+    and @outcome == before.outcome
+}
+
+// Whether these cuts and plates would leave nobody envious.
+pub spec fn Party.would_be_fair(self, division: Division) -> Bool { @puzzle.is_envy_free(division) }
 
 pub fn Party.slide(edit self, cut: Size, direction: Direction) {
   require @outcome is none, 1 <= cut < @division.guests()
+  claim @is_only_rearranged(old self) and @division.is_slid(old @division, cut, direction)
 
   @division.slide(cut, direction)
 }
 
 pub fn Party.hand(edit self, piece: Size, guest: Size) {
   require @outcome is none, piece < @division.guests(), guest < @division.guests()
+  claim @is_only_rearranged(old self) and @division.is_handed(old @division, piece, guest)
 
   @division.hand(piece, guest)
 }
@@ -143,6 +175,8 @@ pub fn Party.hand(edit self, piece: Size, guest: Size) {
 // Puts the cuts and plates back as they were last served.
 pub fn Party.undo(edit self) {
   require @outcome is none
+  claim @is_only_rearranged(old self)
+  claim @division == if @last_serving is some(serving) { serving.division } else { old @division }
 
   if @last_serving is some(serving) { @division = serving.division }
 }
@@ -168,6 +202,7 @@ pub fn Party.serve(edit self) {
 // Ends the party by laying out a fair answer.
 pub fn Party.give_up(edit self) {
   require @outcome is none
+  claim @outcome == :gave_up and @servings == old @servings
 
   @division = @answer
   @outcome = :gave_up
