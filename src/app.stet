@@ -26,8 +26,22 @@ pub type App {
   pub readonly notice: Notice? = none,
   earlier_stars: Size = 0,
 }
+  claim @selected < @party.division.guests()
+  claim if @notice == :give_up_question { @party.outcome is none }
+  // A party in play is never replaced, and no serving is forgotten.
+  claim every method {
+    if (old @party).outcome is none {
+      @party.has_puzzle_of(old @party) and @party.servings >= (old @party).servings
+    }
+  }
+  // A party that's over stays as it is, until one that gives nothing away takes its place.
+  claim every method {
+    if (old @party).outcome is not none { identical(@party, old @party) or @party.is_fresh() }
+  }
 
 pub fn App.new(seed: u64, first: Occasion) -> App {
+  claim result.party.is_fresh() and result.party.occasion == first and result.earlier_stars == 0
+
   var rng = random.new(seed)
   opening = Party.new(first, edit rng)
   App.of(opening, rng)
@@ -55,13 +69,79 @@ pub fn App.next_occasion(self) -> Occasion {
 }
 
 fn App.start_next_party(edit self) {
+  require @party.outcome is not none
+
   @earlier_stars = @total_stars()
   @party = Party.new(@next_occasion(), edit @rng)
   @selected = 0
 }
 
+// What each action does to a party in play.
+spec fn App.has_played(self, before: App, action: Action) -> Bool {
+  (now, was) = (@party, before.party)
+  last = was.division.guests() - 1
+  selected = match action {
+    :select(:left) => if before.selected == 0 { last } else { before.selected - 1 }
+    :select(:right) => if before.selected == last { 0 } else { before.selected + 1 }
+    else => before.selected
+  }
+
+  notice: Notice? = match action {
+    :help => :help
+    :ask_to_give_up => :give_up_question
+    else => none
+  }
+
+  @selected == selected and @notice == notice and match action {
+    :slide(direction) => now.is_only_rearranged(was)
+      and now.division.is_slid(
+        was.division,
+        if selected == last { last } else { selected + 1 },
+        direction,
+      )
+    :hand(guest) if guest <= last =>
+      now.is_only_rearranged(was) and now.division.is_handed(was.division, before.selected, guest)
+    :undo if was.last_serving is some(serving) =>
+      now.is_only_rearranged(was) and now.division == serving.division
+    :serve if not was.is_as_served() =>
+      now.division == was.division and now.is_as_served() and now.servings == was.servings + 1
+    else => identical(now, was)
+  }
+}
+
 // `pressed` is none for a key that means nothing, which still closes a notice.
 pub fn App.act(edit self, pressed: Action?) {
+  spec is_playing = old @notice is none and (old @party).outcome is none
+  spec is_over = old @notice is none and (old @party).outcome is not none
+
+  claim if is_playing {
+    if pressed is some(action) { @has_played(old self, action) } else { identical(self, old self) }
+  }
+
+  // The key that closes a notice does nothing else, unless it's a yes to giving up.
+  claim if old @notice is some(shown) {
+    @notice is none
+      and @selected == old @selected
+      and if shown is :give_up_question and pressed == :confirm {
+        @party.outcome == :gave_up
+      } else {
+        identical(@party, old @party)
+      }
+  }
+
+  // Only a win leads to the next occasion, and only a win adds stars.
+  claim if is_over and pressed == :next_party {
+    ended = old @party
+    is_won = ended.outcome == :won
+    @party.is_fresh()
+      and Int(@party.occasion)
+        == min(Int(ended.occasion) + if is_won { 1 } else { 0 }, Occasion.all.size - 1)
+      and @earlier_stars
+        == old @earlier_stars + if is_won { ended.occasion.stars(ended.servings) } else { 0 }
+  } else {
+    @earlier_stars == old @earlier_stars and (not is_over or identical(@party, old @party))
+  }
+
   if @notice.take() is some(notice) {
     if notice is :give_up_question and pressed == :confirm { @party.give_up() }
     return
@@ -76,6 +156,8 @@ pub fn App.act(edit self, pressed: Action?) {
 }
 
 fn App.play(edit self, action: Action) {
+  require @party.outcome is none, @notice is none
+
   guests = @party.division.guests()
   match action {
     :select(direction) => @selected = (@selected + direction.step).floor_mod(guests)
