@@ -160,6 +160,7 @@ pub spec fn Party.would_be_fair(self, division: Division) -> Bool { @puzzle.is_e
 
 pub fn Party.slide(edit self, cut: Size, direction: Direction) {
   require @outcome is none, 1 <= cut < @division.guests()
+  claim never panics
   claim @is_only_rearranged(old self) and @division.is_slid(old @division, cut, direction)
 
   @division.slide(cut, direction)
@@ -167,6 +168,7 @@ pub fn Party.slide(edit self, cut: Size, direction: Direction) {
 
 pub fn Party.hand(edit self, piece: Size, guest: Size) {
   require @outcome is none, piece < @division.guests(), guest < @division.guests()
+  claim never panics
   claim @is_only_rearranged(old self) and @division.is_handed(old @division, piece, guest)
 
   @division.hand(piece, guest)

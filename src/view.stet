@@ -1,9 +1,12 @@
 // How the screen is laid out, and what each key does.
+part proofs/keys
+
 import extra/term_ui as ui
 import extra/tui { Frame, Key }
 import ./app { Action, App }
 import ./cake_view
 import ./decorations
+import ./division { Division }
 import ./guests_view
 import ./help_view
 import ./occasion { max_stars }

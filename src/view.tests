@@ -1,7 +1,6 @@
 // A Session runs the view with no terminal.
 import random
 import ./cake
-import ./division { Division }
 import ./family
 import ./occasion { Occasion }
 import ./puzzle { Puzzle }
@@ -35,6 +34,45 @@ test "the arrows choose a piece and slide its cut, and a digit hands it over" {
   _ = press(edit game, "{up}{up}{left}4")
   expect game.selected == 2
   expect game.party.division.edges == [0, 3, 9, 12] and game.party.division.plates == [0, 2, 1]
+}
+
+test "each key in the README makes its move" {
+  (keys, action): (Str, Action) = each(
+    (left, :slide(:left)),
+    ("h", :slide(:left)),
+    (right, :slide(:right)),
+    ("l", :slide(:right)),
+    (up, :select(:left)),
+    ("k", :select(:left)),
+    (down, :select(:right)),
+    ("j", :select(:right)),
+    ("\t", :select(:right)),
+    ("1", :hand(0)),
+    ("2", :hand(1)),
+    ("3", :hand(2)),
+    ("4", :hand(3)),
+    ("5", :hand(4)),
+    ("\r", :serve),
+    (" ", :serve),
+    ("u", :undo),
+    ("g", :ask_to_give_up),
+    ("?", :help),
+  )
+
+  var typed = App.new(1, :reunion)
+  _ = press(edit typed, "\rjl")
+  var acted = copy typed
+  acted.act(action)
+  expect press(edit typed, keys) == press(edit acted, "")
+  expect typed.selected == acted.selected and typed.party.division == acted.party.division
+}
+
+// Its proof only covers the calls that return.
+test "the keys that are proved to win do so without a panic" {
+  var game = App.new(4, each(Occasion.all))
+  _ = press(edit game, each("", "llljlll2k?", "\rkhhhhg"))
+  key_in_and_win(edit game, solver.fair_answers(peek(game))[0])
+  expect game.party.outcome == :won
 }
 
 test "every guest can be seen, however thin their piece" {

@@ -1,0 +1,106 @@
+// Proves that the keys can make any fair answer and win with it, by typing them. The game never
+// calls these.
+part of view
+
+// It starts from any party in play, whatever has been done to it so far.
+pub fn key_in_and_win(edit game: App, target: Division) {
+  proved require game.party.outcome is none and game.party.would_be_fair(target)
+  claim game.party.outcome == :won and game.party.division == target
+  claim game.party.has_puzzle_of(old game.party)
+
+  game.act(action_for(:escape))  // This closes any notice.
+  push_cuts_left(edit game)
+  place_cuts(edit game, target)
+  hand_out(edit game, target)
+  game.act(action_for(:enter))
+}
+
+spec fn is_still_cutting(game: App, start: App) -> Bool {
+  game.notice is none and game.party.outcome is none and game.party.is_only_rearranged(start.party)
+}
+
+// Leaves one slice in each piece but the last, so that no cut is in another's way.
+fn push_cuts_left(edit game: App) {
+  proved require is_still_cutting(game, game)
+  claim is_still_cutting(game, old game)
+  claim every cut in 0..game.party.division.guests() { game.party.division.edges[cut] == cut }
+
+  for cut in 1..game.party.division.guests() {
+    invariant is_still_cutting(game, old game)
+    invariant every done in 0..cut { game.party.division.edges[done] == done }
+
+    move_cut(edit game, cut, cut)
+  }
+}
+
+// Works from the right, so that each cut has room.
+fn place_cuts(edit game: App, target: Division) {
+  proved require is_still_cutting(game, game) and game.party.would_be_fair(target)
+  proved require every cut in 0..target.guests() { game.party.division.edges[cut] == cut }
+  claim is_still_cutting(game, old game) and game.party.division.edges == target.edges
+
+  prove every cut in 0..target.guests() { target.edges[cut] >= cut }
+  for cut in reverse 1..target.guests() {
+    invariant is_still_cutting(game, old game)
+    invariant every edge, at in game.party.division.edges {
+      at == if edge < cut { edge } else { target.edges[edge] }
+    }
+
+    move_cut(edit game, cut, target.edges[cut])
+  }
+}
+
+fn hand_out(edit game: App, target: Division) {
+  proved require is_still_cutting(game, game) and game.party.would_be_fair(target)
+  claim is_still_cutting(game, old game)
+  claim game.party.division.edges == (old game).party.division.edges
+  claim game.party.division.plates == target.plates
+
+  for guest, piece in target.plates {
+    invariant is_still_cutting(game, old game)
+    invariant game.party.division.edges == (old game).party.division.edges
+    invariant every done in 0..guest { game.party.division.plates[done] == target.plates[done] }
+
+    choose(edit game, piece)
+    game.act(action_for(:char(['1', '2', '3', '4', '5'][guest])))
+  }
+}
+
+fn move_cut(edit game: App, cut: Size, to: Size) {
+  spec before = old game.party.division
+  proved require is_still_cutting(game, game) and 1 <= cut < game.party.division.guests()
+  proved require game.party.division.edges[cut - 1] < to < game.party.division.edges[cut + 1]
+  claim is_still_cutting(game, old game)
+  claim game.party.division.edges == before.edges.with_item_at(cut, to)
+
+  choose(edit game, cut - 1)
+  from = game.party.division.edges[cut]
+  for done in 0..(to - from).abs() {
+    invariant is_still_cutting(game, old game) and game.selected == cut - 1
+    invariant every edge, at in game.party.division.edges {
+      at
+        == if edge != cut {
+          before.edges[edge]
+        } else if to < from {
+          from - done
+        } else {
+          from + done
+        }
+    }
+
+    game.act(action_for(if to < from { :left } else { :right }))
+  }
+}
+
+fn choose(edit game: App, piece: Size) {
+  proved require is_still_cutting(game, game) and piece < game.party.division.guests()
+  claim game.selected == piece and game.notice is none and identical(game.party, old game.party)
+
+  from = game.selected
+  for done in 0..(piece - from).abs() {
+    invariant game.notice is none and identical(game.party, old game.party)
+    invariant game.selected == if piece < from { from - done } else { from + done }
+
+    game.act(action_for(if piece < from { :up } else { :down }))
+  }
+}
