@@ -3,7 +3,7 @@ import random
 import ./cake
 import ./family
 import ./occasion { Occasion }
-import ./puzzle { Puzzle }
+import ./player { frame_after, peek, press }
 import ./samples { model_worth }
 import ./solver
 import ./speech
@@ -13,17 +13,6 @@ const up = "\x1b[A"
 const down = "\x1b[B"
 const right = "\x1b[C"
 const left = "\x1b[D"
-
-fn frame_after(edit game: App, keys: Str, size: (Int, Int) = (80, 24)) -> Frame {
-  var session = ui.Session.new(size)
-  session.send_keys(keys)
-  session.render((edit provider) => with ui.View = edit provider { show(edit game) })
-}
-
-// Types the keys, and returns the text on the screen.
-fn press(edit game: App, keys: Str, size: (Int, Int) = (80, 24)) -> Text {
-  frame_after(edit game, keys, size).text()
-}
 
 test "the arrows choose a piece and slide its cut, and a digit hands it over" {
   var game = App.new(1, :lunch)
@@ -167,12 +156,6 @@ test "the toppings drawn on a piece are the ones that count, at any width" {
   }
 
   expect piece == 5
-}
-
-fn peek(game: App) -> Puzzle {
-  var abandoned = copy game.party
-  abandoned.give_up()
-  abandoned.revealed() else panic("the party is over")
 }
 
 // Lays the cake out by keys alone. A cut may be blocked until its neighbors have moved.
