@@ -17,6 +17,9 @@ pub table Occasion | title: Str | guests: Size | slices: Size | toppings: Size |
 pub const max_stars = 3
 
 pub fn Occasion.stars(self, servings: Size) -> Size {
+  claim 1 <= result <= 3
+  claim (result == 3) == (servings <= @par) and (result == 1) == (servings > 2 * @par)
+
   if servings <= @par { max_stars } else if servings <= 2 * @par { 2 } else { 1 }
 }
 

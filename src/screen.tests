@@ -6,12 +6,17 @@ import ./division { Division }
 import ./occasion { Occasion }
 import ./player { peek, press }
 import ./puzzle { Puzzle }
+import ./tastes { Tastes }
 
 const names: List<Text> = ["Grandpa", "Mia", "Nana", "Theo", "Auntie"]
 const symbols: List<Text> = ["●", "≈", "◆", "■", "▲", "♣"]
 const nouns: List<Text> = ["cherries", "frosting", "nuts", "chocolate", "lemon", "mint"]
 
 type Screen { lines: List<Text> }
+
+fn screen_after(edit game: App, keys: Str, size: (Int, Int)) -> Screen {
+  Screen { lines: press(edit game, keys, size).lines().map(line => "{line}") }
+}
 
 fn Screen.row_of(self, text: Str) -> Int {
   @lines.find_where(line => line.contains(text)) else panic("{text} isn't on the screen")
@@ -69,7 +74,7 @@ fn Screen.seat(self, guest: Int) -> Int {
 }
 
 fn Screen.face(self, guest: Int) -> Text {
-  middle = @seat(guest) + names[guest].size / 2
+  middle = @seat(guest) + (names[guest].size - 1) / 2
   @text(@seat_row() - 1, middle - 2, middle + 3)
 }
 
@@ -135,10 +140,7 @@ test "the picture and the notebook's counts show the cake as it stands" {
   var rng = random.new(size.0), game = App.new(u64(size.1), occasion)
   secrets = peek(game)
   for _ in 0..20 {
-    screen = Screen {
-      lines: press(edit game, some_moves(edit rng), size).lines().map(line => "{line}"),
-    }
-
+    screen = screen_after(edit game, some_moves(edit rng), size)
     check_picture(screen, secrets, game.party.division)
     check_knife(screen, game.selected)
     check_counts(screen, occasion.guests)
@@ -148,4 +150,106 @@ test "the picture and the notebook's counts show the cake as it stands" {
 fn some_moves(edit rng: random.Rng) -> Text {
   keys = "h hh hhhhhhh l ll lllllll j j k 1 2 3 4 5".split(' ').list()
   List.filled_by(4, _ => keys[rng.below(keys.size)]).join("")
+}
+
+// These go in the order of `Feeling`.
+const points = [5, 2, 0, -3]
+const noted_points: List<Text> = ["+5", "+2", "0", "-3"]
+const feelings: List<Text> = ["I love", "I like", "I don't care", "I hate"]
+
+fn Dish.worth(self, eater: Tastes) -> Int {
+  var total = @slices
+  for kind, count in @toppings { total += count * points[Int(eater.feelings[kind])] }
+  total
+}
+
+// Checks a guest's words and face against the picture. Returns the topping that they named, if any.
+fn check_remark(screen: Screen, guest: Int, eater: Tastes) -> Int? {
+  row = screen.guest_row(guest)
+  left = screen.column_of(row, names[guest]) else panic("that row has their name")
+  verdict = screen.text(row, left + names[guest].size, left + 48)
+  clue = screen.text(row + 1, left + 8, left + 48)
+  other = names.find_where(name => verdict.contains(name)) else panic("they named nobody")
+  (own, theirs) = (screen.dish_of(guest), screen.dish_of(other))
+
+  best = screen.dishes().map(dish => dish.worth(eater)).max()
+  is_envious = own.worth(eater) != best
+  (taken, passed) = if is_envious { (theirs, own) } else { (own, theirs) }
+  expect other != guest and taken.worth(eater) == best
+  expect screen.text(row + 1, 0, left + 8) == if is_envious { "✗ envious" } else { "✓ content" }
+
+  complaints = ["rather have", "I want", "I'd prefer", "must have"]
+  expect complaints.any(words => verdict.contains(words)) == is_envious
+  expect screen.face(guest)
+    == if not is_envious { "(^u^)" } else if theirs.left < own.left { "(<_<)" } else { "(>_>)" }
+
+  if clue == "The two are just as good to me." {
+    expect own.worth(eater) == theirs.worth(eater)
+    return none
+  }
+
+  expect clue.starts_with(if is_envious { "It " } else { "Mine " })
+  kind = nouns.find_where(noun => clue.contains(noun)) else {
+    expect clue.contains("is bigger") and taken.slices > passed.slices
+    return none
+  }
+
+  expect clue.contains(feelings[Int(eater.feelings[kind])])
+  expect (taken.toppings[kind] - passed.toppings[kind]).sign()
+    == if clue.contains("more") { 1 } else { -1 }
+  kind
+}
+
+// The notebook has the tastes that `is_known` says, by guest and topping, and no others.
+fn check_tastes(screen: Screen, secrets: Puzzle, is_known: fn(Int, Int) -> Bool) {
+  for guest, eater in secrets.guests {
+    for kind, feeling in eater.feelings {
+      cell = screen.noted(screen.guest_row(guest), symbols[kind]) else continue
+      expect cell == if is_known(guest, kind) { noted_points[Int(feeling)] } else { "?" }
+    }
+  }
+}
+
+// Each piece's column has its holder's name, and what it's worth to each guest.
+fn check_reveal(screen: Screen, secrets: Puzzle) {
+  heading = screen.guest_row(0) - 1
+  for dish in screen.dishes() {
+    column = screen.column_of(heading, names[dish.number - 1]) else panic("a piece has no column")
+    for guest, eater in secrets.guests {
+      worth = dish.worth(eater)
+      expect worth <= screen.dish_of(guest).worth(eater)
+      expect screen.text(screen.guest_row(guest), column, column + 8)
+        == if dish.number == guest + 1 { "[{worth}]" } else { "{worth}" }
+    }
+  }
+}
+
+test "words and faces are true, and the notebook has just what was said until the party is over" {
+  set_time_limit(120s)
+  occasion = each(Occasion.all)
+  size = each((80, 24), (110, 40))
+  var rng = random.new(size.0), game = App.new(u64(size.1), occasion), heard = Set<(Int, Int)>()
+  secrets = peek(game)
+  while game.party.servings <= 2 * occasion.par {
+    moved = screen_after(edit game, some_moves(edit rng), size)
+    check_tastes(moved, secrets, (guest, kind) => heard.has((guest, kind)))
+
+    // This party is meant to be long, so it doesn't serve a fair answer.
+    if secrets.is_fair(game.party.division) { continue }
+    served = screen_after(edit game, "\r", size)
+    for guest, eater in secrets.guests {
+      if check_remark(served, guest, eater) is some(kind) { heard.add((guest, kind)) }
+    }
+
+    check_tastes(served, secrets, (guest, kind) => heard.has((guest, kind)))
+    status = served.lines[served.row_of("another plate.")].trim()
+    expect status.starts_with("{served.lines.count(line => line.contains("✗"))} guest")
+    expect status.contains("give up") == (game.party.servings > occasion.par)
+  }
+
+  ended = screen_after(edit game, "gy", size)
+  check_picture(ended, secrets, game.party.division)
+  check_counts(ended, occasion.guests)
+  check_tastes(ended, secrets, (_, _) => true)
+  check_reveal(ended, secrets)
 }

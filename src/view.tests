@@ -79,6 +79,22 @@ test "a window that's too small says so, and takes no moves" {
   expect game.party.division.edges == [0, 5, 10]
 }
 
+test "q quits in play, after a party and in a small window, but only closes a notice" {
+  (keys, columns, quits): (Str, Int, Bool) = each(
+    ("\r", 80, true),
+    ("gy", 80, true),
+    ("", 79, true),
+    ("?", 79, true),
+    ("?", 80, false),
+    ("g", 80, false),
+  )
+  var game = App.new(1, :tea), session = ui.Session.new((columns, 24))
+  _ = press(edit game, keys)
+  session.send_keys("q")
+  _ = session.render((edit provider) => with ui.View = edit provider { show(edit game) })
+  expect session.has_quit() == quits
+}
+
 test "serving shows every guest's remark in full" {
   var game = App.new(u64(each(0..10)), each(:lunch, :wedding))
   screen = press(edit game, "\r")
@@ -203,6 +219,20 @@ test "each win leads to the next party, and the stars add up" {
   }
 
   expect game.party.occasion == :wedding and game.party.servings == 0
+}
+
+test "a win earns three stars within par, two within twice par, and otherwise one" {
+  (servings, stars): (Int, Str) = each((5, "★★★"), (6, "★★☆"), (10, "★★☆"), (11, "★☆☆"))
+  var game = App.new(1, :lunch)
+
+  // The opening cuts are never fair, so passing their pieces around can't win.
+  for serving in 1..servings { _ = press(edit game, "{serving % 2 + 1}\r") }
+  arrange(edit game, solver.fair_answers(peek(game))[0])
+
+  won = press(edit game, "\r")
+  expect won.contains("{stars} No envy, in {servings} servings!")
+  expect won.contains("Servings {servings}  Par 5  ★ {stars.count("★")}")
+  expect press(edit game, "ngyn").contains("Servings 0  Par 6  ★ {stars.count("★")}")
 }
 
 test "giving up needs a yes, earns nothing, and leads to a new cake for the same party" {
