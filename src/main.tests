@@ -36,3 +36,18 @@ test "it says so if there's no terminal" {
   Terminal.attached = false
   expect main() == 1 and Log.lines.any(line => line.contains("can't use the terminal"))
 }
+
+test "--party chooses the party" {
+  run_as_written()
+  Env.trusts_arguments = true
+  (number, title): (Str, Str) = each(("1", "Party 1: Tea for Two"), ("7", "Party 7: The Wedding"))
+  Env.arguments = ["--party", number, "--seed", "3"]
+  Stdin.after(1s, "q")
+  expect main() == 0 and Stdout.out.contains(title)
+}
+
+test "a party that doesn't exist is refused before the terminal is touched" {
+  Env.arguments = ["--party", each("0", "8")]
+  Terminal.attached = false
+  expect main() == 2 and Stdout.out.is_empty()
+}
