@@ -39,6 +39,8 @@ pub fn bake(occasion: Occasion, edit rng: Rng) -> (Puzzle, Division) {
 
 // Each topping lands in one large heap and one small one.
 fn decorate(slices: Size, menu: [Topping], edit rng: Rng) -> List<Slice> {
+  claim result.size == slices
+
   var cake = List.filled(slices, Slice {})
   share = slices / menu.size
   for topping in menu {
@@ -54,6 +56,8 @@ fn decorate(slices: Size, menu: [Topping], edit rng: Rng) -> List<Slice> {
 
 // Drops a handful around one slice. Any that land on a full slice or past an end roll off.
 fn scatter(edit cake: List<Slice>, topping: Topping, handful: Int, edit rng: Rng) {
+  claim cake.size == old cake.size
+
   center = rng.below(cake.size)
   for _ in 0..handful {
     at = center + rng.between(-1, 1) + rng.between(-1, 1)
