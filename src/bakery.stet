@@ -89,8 +89,6 @@ fn invite(occasion: Occasion, menu: [Topping], edit rng: Rng) -> List<Tastes> {
     var order = copy menu, guest = Tastes {}
     kept = if guests.size < occasion.rivals { 1 } else { 0 }
     rng.shuffle(edit order[kept..])
-    prove is_permutation(order, menu)
-    prove order.all_distinct(topping => topping)
     for at, feeling in feelings {
       invariant every i in 0..topping_kinds {
         (guest.feelings[i] == :loves) == (at > 0 and i == Int(order[0]))

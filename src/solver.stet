@@ -47,11 +47,6 @@ fn all_edges(slices: Size, pieces: Size) -> List<List<Size>> {
   }
 
   if pieces == 1 { return [[0, slices]] }
-  prove every edges: List<Size> {
-    if are_edges(edges, slices, pieces) { edges[pieces - 1] >= pieces - 1 }
-  } by {
-    prove every i in 0..pieces { edges[i] >= i }
-  }
 
   var all = List<List<Size>>()
   for last_cut in pieces - 1..slices {
@@ -63,17 +58,15 @@ fn all_edges(slices: Size, pieces: Size) -> List<List<Size>> {
     shorter = all_edges(last_cut, pieces - 1)
     for at, edges in shorter {
       invariant all.size == earlier.size + at and earlier.is_prefix_of(all)
-      invariant every i in 0..at { all[earlier.size + i] == shorter[i] + [slices] }
 
       all.push(edges + [slices])
     }
 
+    // Any edges that end with this cut are one of the shorter lists, and then the cake's end.
     prove every edges: List<Size> {
       if are_edges(edges, slices, pieces) and edges[pieces - 1] == last_cut { all.has(edges) }
     } by {
       prove are_edges(edges[..pieces], last_cut, pieces - 1)
-      prove shorter.has(edges[..pieces])
-      prove edges == edges[..pieces] + [slices]
     }
   }
 
@@ -113,7 +106,6 @@ fn hand_out(favorites: [List<Size>], edit plates: List<Size>) -> Bool {
 
   if plates.size == favorites.size { return true }
   for at, piece in favorites[plates.size] {
-    invariant plates == old plates
     invariant every all: List<Size> {
       if is_matching(favorites, all) and plates.is_prefix_of(all) {
         not favorites[plates.size][..at].has(all[plates.size])

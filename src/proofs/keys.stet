@@ -25,12 +25,7 @@ fn push_cuts_left(edit game: App) {
   claim is_still_cutting(game, old game)
   claim every cut in 0..game.party.division.guests() { game.party.division.edges[cut] == cut }
 
-  for cut in 1..game.party.division.guests() {
-    invariant is_still_cutting(game, old game)
-    invariant every done in 0..cut { game.party.division.edges[done] == done }
-
-    move_cut(edit game, cut, cut)
-  }
+  for cut in 1..game.party.division.guests() { move_cut(edit game, cut, cut) }
 }
 
 // Works from the right, so that each cut has room.
@@ -39,9 +34,10 @@ fn place_cuts(edit game: App, target: Division) {
   proved require every cut in 0..target.guests() { game.party.division.edges[cut] == cut }
   claim is_still_cutting(game, old game) and game.party.division.edges == target.edges
 
-  prove every cut in 0..target.guests() { target.edges[cut] >= cut }
   for cut in reverse 1..target.guests() {
     invariant is_still_cutting(game, old game)
+
+    // The cuts on the right are in place, and the rest are still out of the way.
     invariant every edge, at in game.party.division.edges {
       at == if edge < cut { edge } else { target.edges[edge] }
     }
@@ -58,7 +54,6 @@ fn hand_out(edit game: App, target: Division) {
 
   for guest, piece in target.plates {
     invariant is_still_cutting(game, old game)
-    invariant game.party.division.edges == (old game).party.division.edges
     invariant every done in 0..guest { game.party.division.plates[done] == target.plates[done] }
 
     choose(edit game, piece)

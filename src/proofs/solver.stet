@@ -47,10 +47,4 @@ proof fn fair_suits_everyone(puzzle: Puzzle, worth_up_to: [List<Int>], fair: Div
   claim suits_everyone(worth_up_to, fair.edges, fair.plates)
 
   pigeonhole_in_range(fair.plates, piece => piece, 0, fair.plates.size)
-  prove every guest in 0..fair.plates.size {
-    every owner in 0..fair.plates.size {
-      worth_of(worth_up_to[guest], fair.edges, fair.plates[owner])
-        == puzzle.worth(fair, guest, owner)
-    }
-  }
 }
