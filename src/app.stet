@@ -69,7 +69,7 @@ pub fn App.next_occasion(self) -> Occasion {
 }
 
 fn App.start_next_party(edit self) {
-  require @party.outcome is not none
+  proved require @party.outcome is not none
 
   @earlier_stars = @total_stars()
   @party = Party.new(@next_occasion(), edit @rng)
@@ -156,7 +156,7 @@ pub fn App.act(edit self, pressed: Action?) {
 }
 
 fn App.play(edit self, action: Action) {
-  require @party.outcome is none, @notice is none
+  proved require @party.outcome is none, @notice is none
 
   guests = @party.division.guests()
   match action {
