@@ -82,17 +82,20 @@ spec fn Serving.is_true(self, puzzle: Puzzle) -> Bool {
     and every guest, said in @remarks { said.is_true(puzzle, @division, guest) }
 }
 
-// Whether nothing has been served, and nothing given away.
+// How a party opens: the guests differ, the cuts need moving, and nothing has been given away.
 pub spec fn Party.is_fresh(self) -> Bool {
-  @outcome is none and @servings == 0 and @last_serving is none and every notes in @notebook {
-    every topping: Topping { notes.feeling(topping) is none }
-  }
+  bakery.are_varied(@puzzle.guests)
+    and @puzzle.needs_other_cuts(@division.edges)
+    and @outcome is none
+    and @servings == 0
+    and @last_serving is none
+    and every notes in @notebook {
+      every topping: Topping { notes.feeling(topping) is none }
+    }
 }
 
 pub fn Party.new(occasion: Occasion, edit rng: Rng) -> Party {
   claim result.occasion == occasion and result.is_fresh()
-  claim bakery.are_varied(result.puzzle.guests)
-  claim result.puzzle.needs_other_cuts(result.division.edges)
 
   (puzzle, answer) = bakery.bake(occasion, edit rng)
   Party.of(occasion, puzzle, answer)
