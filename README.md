@@ -30,23 +30,50 @@ like it, 0 if they don't care and -3 if they hate it.
 
 ## What's proved
 
-- A guest is envious exactly when another piece is worth more to them, and names such a piece.
+Envy and winning:
+- A piece is worth just what the points above add up to.
+- A guest is envious exactly when another piece is worth more to them, and then names the best one.
 - A serving wins exactly when nobody is envious.
-- Every clue, and every taste in the notebook, is true.
-- The cake and the tastes never change during a party.
 - The whole cake is served, and each guest has one piece of their own.
-- The cuts never get stuck: wherever you want them, one can always be slid closer. Any piece can be
-  handed to any guest.
+- The cake and the tastes never change during a party, and no action replaces a party in play.
 
-These take a piece's worth and its count of toppings as given, and don't rule out a panic.
+Clues and secrets:
+- Every clue, and every taste in the notebook, is true.
+- A guest gives away a secret taste if one bears on their choice, and otherwise says what matters most.
+- A taste is in the notebook once a clue has named it, and no sooner. New clues always cost a serving.
+- Until a party is over, what it tells the screen doesn't depend on any other taste, or on the answer.
+  That's proved of each question that the screen asks today. The compiler refuses drawing code that
+  looks up a taste, works out a worth or gives up by another route, but only a test could catch a
+  new method of `Party` that read its secret fields directly.
+
+Keys:
+- Sliding, choosing, handing over, undoing and serving do what the table says, and nothing else to
+  the party. Serving the same plates twice running counts once.
+- From any position in play, the arrows, the digits and Enter can make any fair answer and win with it.
+- Giving up needs a yes, lays out a fair answer and earns no stars. Only a win leads to the next
+  party, and it earns three stars within par, two within twice par, and otherwise one.
+
+Cakes:
+- The opening cuts are never fair, whoever gets which piece.
+- Each guest loves exactly one topping, and no two have all the same tastes.
+
+The proofs start at a key that has been read, and stop at what's handed to the drawing code. They're
+about calls that return. Adding up a worth, and a party's slide and hand-over, are proved not to
+panic. That the rest doesn't is only tested.
 
 ## What's checked at run time
 
 Every cake has a fair answer. A search finds one, and it's checked each time a cake is baked. It's
-proved that no party starts without one, but only tested that baking finishes.
+proved that no party starts without one, and that the search misses no fair cuts, but only tested
+that baking finishes.
 
 ## What's only tested
 
-Adding up a piece's worth (against a separate model), the words that clues are put into, the keys,
-the screen, that the screen keeps tastes secret, and the stars. A simulated player who knows only
-the notebook wins every kind of party, within par on average.
+- The words. Every line of a guest's remark is compared with one that's written out in a test.
+- The screen. Tests read it as a player would, through long parties at several sizes, and check the
+  dishes, the knife, the faces, the remarks, the notebook and the final worths against the cake.
+  Colors aren't checked, except that no cell or color changes when a secret taste does.
+- Reading the keys, what the letters, Tab and Space stand for, quitting, small windows and the
+  command line.
+- That the opening pieces are nearly equal, and that a cake has its party's toppings, likes and hates.
+- A simulated player who knows only the notebook wins every kind of party, within par on average.
