@@ -255,6 +255,13 @@ test "any key closes the help, and does nothing else" {
   expect press(edit game, each("\r", "x", "y", "q", left)) == opening
 }
 
+test "Shift-Tab closes the help, and says no to giving up" {
+  var game = App.new(1, :tea)
+  opening = press(edit game, "")
+  expect press(edit game, "?\x1b[Z") == opening
+  expect press(edit game, "g\x1b[Zy") == opening
+}
+
 // These reach every layout. test/run.stet plays on a far larger screen.
 type Columns = Int where 80 <= it <= 130
 type Rows = Int where 24 <= it <= 50
