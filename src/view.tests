@@ -262,6 +262,32 @@ test "Shift-Tab closes the help, and says no to giving up" {
   expect press(edit game, "g\x1b[Zy") == opening
 }
 
+// A key of each kind, and every letter and digit that the game or the terminal gives a meaning to.
+fn all_keys() -> List<Key> {
+  arrows: List<Key> = [:up, :down, :left, :right, :home, :end, :page_up, :page_down]
+  others: List<Key> = [:enter, :tab, :backspace, :escape, :insert, :delete, :function(1)]
+  arrows + others + "hjklungyq?12345 cz0Yé".char_list().map(char => Key.char(char))
+}
+
+test "a notice closes at any key, whatever is held down, and only a plain key does more" {
+  set_time_limit(120s)
+  var start = App.new(1, :tea)
+  _ = press(edit start, each("?", "g", ""))
+  mods = each(tui.Mods.all)
+  for key in all_keys() {
+    is_move = start.notice is none or (start.notice == :give_up_question and key == :char('y'))
+    if mods is :plain and is_move { continue }
+
+    var game = copy start, session = ui.Session.new((80, 24))
+    session.send_event(:key(key, mods))
+    _ = session.render((edit provider) => with ui.View = edit provider { show(edit game) })
+
+    is_terminals = mods is :ctrl and key is :char('c' | 'l' | 'z')
+    expect game.notice == if is_terminals { start.notice } else { none }
+    expect game.party == start.party and game.selected == start.selected and not session.has_quit()
+  }
+}
+
 // These reach every layout. test/run.stet plays on a far larger screen.
 type Columns = Int where 80 <= it <= 130
 type Rows = Int where 24 <= it <= 50
