@@ -23,5 +23,7 @@
 - A win earns three stars within par, two within twice par, and otherwise one. Servings are unlimited.
 - Giving up earns no stars, and is followed by a new cake for the same party.
 - After the seventh party, it repeats with new cakes.
+- The key that closes the help, or says no to giving up, does nothing else, even if it's q. Any key
+  will do, except Ctrl-C, Ctrl-L and Ctrl-Z, which always interrupt, redraw and suspend.
 - Nothing is saved between games.
 - While the window is too small, the party waits, and only quitting works.

@@ -48,9 +48,15 @@ pub fn show(edit game: App) {
     }
 
     ui.intercept_keys(event => {
-      :key(key, :plain) = event else return false
-      if key == :char('q') and game.notice is none { return false }
-      game.act(action_for(key))
+      match event {
+        // term_ui interrupts, redraws and suspends at these.
+        :key(:char('c' | 'l' | 'z'), :ctrl) => return false
+        :key(:char('q'), :plain) if game.notice is none => return false
+        :key(key, :plain) => game.act(action_for(key))
+        :key(_, _) if game.notice is not none => game.act(none)
+        else => return false
+      }
+
       true
     })
 

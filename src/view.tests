@@ -284,7 +284,8 @@ test "a notice closes at any key, whatever is held down, and only a plain key do
 
     is_terminals = mods is :ctrl and key is :char('c' | 'l' | 'z')
     expect game.notice == if is_terminals { start.notice } else { none }
-    expect game.party == start.party and game.selected == start.selected and not session.has_quit()
+    expect game.party == start.party and game.selected == start.selected
+    expect session.has_quit() == (mods is :ctrl and key == :char('c'))
   }
 }
 
