@@ -10,7 +10,7 @@ pub const gold: Color = :numbered(220)
 pub const red: Color = :numbered(203)
 pub const green: Color = :numbered(114)
 pub const sponge: Color = :numbered(222)
-pub const crumb: Color = :numbered(179)
+pub const crumb: Color = :numbered(137)
 
 pub fn ink(color: Color, bold: Bool = false) -> Style { Style { color, background: wall, bold } }
 
@@ -23,14 +23,15 @@ pub fn centered(edit frame: Frame, middle: Int, row: Int, text: Str, style: Styl
   frame.put(middle - (text.char_count() - 1) / 2, row, text, style)
 }
 
-// A symbol, its color and the color behind it.
+// A symbol, its color and the color behind it. Two shades of one hue won't do, since a terminal
+// with 16 colors may show them alike.
 table topping_look(topping: Topping) -> (Str, u8, u8) {
-  :cherry    => ("●", 224, 160)
+  :cherry    => ("●", 231, 160)
   :frosting  => ("≈", 90, 218)
-  :nut       => ("◆", 52, 173)
-  :chocolate => ("■", 180, 52)
-  :lemon     => ("▲", 94, 226)
-  :mint      => ("♣", 22, 114)
+  :nut       => ("◆", 235, 173)
+  :chocolate => ("■", 222, 52)
+  :lemon     => ("▲", 235, 226)
+  :mint      => ("♣", 235, 114)
 }
 
 pub const topping_width = 3
