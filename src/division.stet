@@ -39,6 +39,14 @@ pub fn Division.of(edges: [Size], plates: [Size]) -> Division? {
   if is_valid { Division { edges, plates } } else { none }
 }
 
+// Whether this is the even division, which depends on nothing but how many slices and guests it
+// has.
+pub spec fn Division.is_even(self) -> Bool {
+  every guest, piece in @plates {
+    piece == guest and @edges[piece] == piece * @slices() / @guests()
+  }
+}
+
 // Cuts pieces of nearly equal length, and hands them out in order.
 pub fn Division.even(slices: Size, guests: Size) -> Division {
   require 2 <= guests <= slices

@@ -86,6 +86,7 @@ spec fn Serving.is_true(self, puzzle: Puzzle) -> Bool {
 pub spec fn Party.is_fresh(self) -> Bool {
   bakery.are_varied(@puzzle.guests)
     and @puzzle.needs_other_cuts(@division.edges)
+    and @division.is_even()
     and @outcome is none
     and @servings == 0
     and @last_serving is none
