@@ -54,6 +54,8 @@ pub fn App.of(take opening: Party, take rng: Rng) -> App { App { rng, party: ope
 pub fn App.knife(self) -> Size { min(@selected + 1, @party.division.guests() - 1) }
 
 pub fn App.party_stars(self) -> Size {
+  claim (result > 0) == (@party.outcome == :won)
+
   if @party.outcome == :won { @party.occasion.stars(@party.servings) } else { 0 }
 }
 
@@ -128,6 +130,9 @@ pub fn App.act(edit self, pressed: Action?) {
         identical(@party, old @party)
       }
   }
+
+  // The help still opens once a party is over.
+  claim if is_over { (@notice is not none) == (pressed == :help) }
 
   // Only a win leads to the next occasion, and only a win adds stars.
   claim if is_over and pressed == :next_party {
