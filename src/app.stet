@@ -162,6 +162,7 @@ pub fn App.act(edit self, pressed: Action?) {
 
 fn App.play(edit self, action: Action) {
   proved require @party.outcome is none, @notice is none
+  claim never panics except [party.count_is_full]
 
   guests = @party.division.guests()
   match action {

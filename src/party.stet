@@ -202,12 +202,16 @@ pub fn Party.serve(edit self) {
 
   if remarks.all(said => not said.is_envious) { @outcome = :won }
   @last_serving = Serving { division: @division, remarks }
-  @servings += 1
+  @servings = Size.of(@servings + 1) else count_is_full()
 }
+
+// It has a name so that a claim can allow this one panic, which takes 2^56 servings.
+pub fn count_is_full() -> never { panic("there are too many servings to count") }
 
 // Ends the party by laying out a fair answer.
 pub fn Party.give_up(edit self) {
-  require @outcome is none
+  proved require @outcome is none
+  claim never panics
   claim @outcome == :gave_up and @servings == old @servings
 
   @division = @answer

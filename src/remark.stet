@@ -174,6 +174,7 @@ pub fn react(puzzle: Puzzle, division: Division, guest: Size, notes: Notes) -> R
 
   var best: (Size, Reason)? = none
   for other in 0..puzzle.guests.size {
+    invariant best is not none or other == 0 or (other == 1 and guest == 0)
     invariant if best is some((named, reason)) {
       said = Remark { is_envious: false, other: named, clue: reason.clue }
       said.is_true(puzzle, division, guest)
