@@ -2,6 +2,8 @@
 
 ## Open questions
 - May a guest be handed an empty plate? The spec doesn't say. Here every piece has at least one slice.
+  Every cake has a fair answer without one, but allowing it would add some. About one Tea for Two in
+  twenty could be won by giving one guest the whole cake, since it's worth nothing or less to the other.
 
 ## Rules that must always hold
 1. Every cake has a fair answer, and I can reach it with the keys.
@@ -18,7 +20,8 @@
 - A party opens with nearly equal pieces, and those cuts are never fair, whoever gets which.
 - Each guest loves exactly one topping, and no two guests have all the same tastes.
 - An envious guest names the plate that's worth most to them, and something that makes it better.
-- A guest mentions a taste that's still secret if one bears on their choice, and otherwise what matters most.
+- A guest mentions a taste that's still secret if one speaks for the plate that they'd take, and
+  otherwise what matters most. Not caring for a topping can explain being content, but never envy.
 - Serving again without changing anything does nothing, and isn't counted.
 - A win earns three stars within par, two within twice par, and otherwise one. Servings are unlimited.
 - Giving up earns no stars, and is followed by a new cake for the same party.

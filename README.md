@@ -39,12 +39,13 @@ Envy and winning:
 
 Clues and secrets:
 - Every clue, and every taste in the notebook, is true.
-- A guest gives away a secret taste if one bears on their choice, and otherwise says what matters most.
+- A guest gives away a secret taste if one speaks for the plate that they'd take, and otherwise says
+  what matters most. A taste that counts against that plate isn't mentioned.
 - A taste is in the notebook once a clue has named it, and no sooner. New clues always cost a serving.
 - Until a party is over, what it tells the screen doesn't depend on any other taste, or on the answer.
-  That's proved of each question that the screen asks today. The compiler refuses drawing code that
-  looks up a taste, works out a worth or gives up by another route, but only a test could catch a
-  new method of `Party` that read its secret fields directly.
+  That's proved of each question that the screen may ask, and the compiler refuses any other. Only a
+  test could catch a secret that was put in a new public field, or the code that reads the keys
+  peeking by playing a copy of the game.
 
 Keys:
 - Sliding, choosing, handing over, undoing and serving do what the table says, and nothing else to
@@ -54,12 +55,14 @@ Keys:
   party, and it earns three stars within par, two within twice par, and otherwise one.
 
 Cakes:
-- The opening cuts are never fair, whoever gets which piece.
+- A party opens with nearly equal pieces, handed out in order. Those cuts are never fair, whoever
+  gets which piece.
 - Each guest loves exactly one topping, and no two have all the same tastes.
 
 The proofs start at a key that has been read, and stop at what's handed to the drawing code. They're
-about calls that return. Adding up a worth, and a party's slide and hand-over, are proved not to
-panic. That the rest doesn't is only tested.
+about calls that return. Choosing, sliding, handing over, undoing, serving and giving up are proved
+not to panic, short of 2^56 servings. That baking, starting the next party and drawing don't is only
+tested.
 
 ## What's checked at run time
 
@@ -72,8 +75,9 @@ that baking finishes.
 - The words. Every line of a guest's remark is compared with one that's written out in a test.
 - The screen. Tests read it as a player would, through long parties at several sizes, and check the
   dishes, the knife, the faces, the remarks, the notebook and the final worths against the cake.
-  Colors aren't checked, except that no cell or color changes when a secret taste does.
-- Reading the keys, what the letters, Tab and Space stand for, quitting, small windows and the
-  command line.
-- That the opening pieces are nearly equal, and that a cake has its party's toppings, likes and hates.
+  No cell or color changes when a secret taste does, and on a terminal with 16 colors nothing has
+  the hue of its background. Colors aren't otherwise checked.
+- Reading the keys, with or without Shift, Ctrl or Alt, what the letters, Tab and Space stand for,
+  quitting, small windows and the command line.
+- That a cake has its party's toppings, likes and hates.
 - A simulated player who knows only the notebook wins every kind of party, within par on average.

@@ -33,6 +33,12 @@ test "a guest says what matters most, unless they've said it before" {
   expect remark_on(".", "fx", guest, notes) == envious(:taste(:chocolate, :loves))
 }
 
+test "a taste that counts against the plate that they'd take stays secret" {
+  notes = Notes {}.after(:taste(:cherry, :loves))
+  guest = tastes_of(loves: "c", hates: "n")
+  expect remark_on(".", "cn", guest, notes) == envious(:taste(:cherry, :loves))
+}
+
 test "an envious guest names the best plate, and not just a better one" {
   // The cherry lover's own plate is worth 1, and the others 3 and 17.
   expect react(family(), divided([0, 2, 5, 6], [2, 1, 0]), 0, Notes {}).other == 2
