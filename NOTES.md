@@ -1,9 +1,7 @@
 # Notes
 
 ## Open questions
-- May a guest be handed an empty plate? The spec doesn't say. Here every piece has at least one slice.
-  Every cake has a fair answer without one, but allowing it would add some. About one Tea for Two in
-  twenty could be won by giving one guest the whole cake, since it's worth nothing or less to the other.
+None.
 
 ## Rules that must always hold
 1. Every cake has a fair answer, and I can reach it with the keys.
@@ -11,8 +9,12 @@
 3. A guest is envious exactly when another piece is worth more to them. A tie isn't envy.
 4. Nobody's tastes change during a party, and nor does the cake.
 5. Every clue is true.
-6. Tastes are secret until the party is over, apart from what the clues have told me.
-7. The whole cake is served, and each guest gets one piece of their own.
+6. Tastes are secret until the party is over, apart from what I can work out from the remarks.
+7. The whole cake is served, and each guest gets one piece of their own. A plate is never empty.
+8. The worksheet is never wrong. Each true worth lies within its range, and a guest marked "content"
+   or "envious" is so when I serve.
+9. The worksheet tells me nothing that I couldn't have worked out from what I've seen and heard.
+10. Looking at the worksheet or at an earlier serving never costs a serving, and never gets a new clue.
 
 ## Other rules
 - Cuts fall only between slices, and a cut stops one slice short of its neighbor.
@@ -22,11 +24,24 @@
 - An envious guest names the plate that's worth most to them, and something that makes it better.
 - A guest mentions a taste that's still secret if one speaks for the plate that they'd take, and
   otherwise what matters most. Not caring for a topping can explain being content, but never envy.
-- Serving again without changing anything does nothing, and isn't counted.
+- Enter counts as a serving unless the cuts and plates are those of the latest one. Either way, it
+  brings the latest into view and shows the remarks. No other move opens or shuts the worksheet but w.
+- A guest's possible tastes are all the ways of giving each topping on this cake +5, +2, 0 or -3 in
+  which exactly one is loved, the notebook is right, and at every serving the guest would have been
+  content or envious as they said, with any plate that they asked for among those worth most.
+  Nothing else narrows them, and what follows from them doesn't go in the notebook.
+- The worksheet has each piece's least and most worth over those tastes. Its verdict is "content" or
+  "envious" if that holds for all of them, and otherwise "unsure". It never looks like a remark, and
+  all "content" doesn't win until I serve.
+- [ and ] lay out the serving before or after the one in view, with its remarks and faces, and u the
+  latest. Past either end they do nothing, even to my changes. The chosen piece, the notebook and the
+  possible tastes stay as they are.
+- Once a party is over, w, [ and ] do nothing. Each party opens on the remarks, with no servings.
 - A win earns three stars within par, two within twice par, and otherwise one. Servings are unlimited.
 - Giving up earns no stars, and is followed by a new cake for the same party.
 - After the seventh party, it repeats with new cakes.
 - The key that closes the help, or says no to giving up, does nothing else, even if it's q. Any key
   will do, except Ctrl-C, Ctrl-L and Ctrl-Z, which always interrupt, redraw and suspend.
+- The mouse is captured, and does nothing.
 - Nothing is saved between games.
 - While the window is too small, the party waits, and only quitting works.
