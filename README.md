@@ -61,7 +61,7 @@ Cakes:
 
 The proofs start at a key that has been read, and stop at what's handed to the drawing code. They're
 about calls that return. Choosing, sliding, handing over, undoing, serving and giving up are proved
-not to panic, short of 2^56 servings. That baking, starting the next party and drawing don't is only
+not to panic. That baking, starting the next party and drawing don't is only
 tested.
 
 ## What's checked at run time

@@ -31,7 +31,7 @@ pub type App {
   // A party in play is never replaced, and no serving is forgotten.
   claim every method {
     if (old @party).outcome is none {
-      @party.has_puzzle_of(old @party) and @party.servings >= (old @party).servings
+      @party.has_puzzle_of(old @party) and @party.servings() >= (old @party).servings()
     }
   }
   // A party that's over stays as it is, until one that gives nothing away takes its place.
@@ -56,7 +56,7 @@ pub fn App.knife(self) -> Size { min(@selected + 1, @party.division.guests() - 1
 pub fn App.party_stars(self) -> Size {
   claim (result > 0) == (@party.outcome == :won)
 
-  if @party.outcome == :won { @party.occasion.stars(@party.servings) } else { 0 }
+  if @party.outcome == :won { @party.occasion.stars(@party.servings()) } else { 0 }
 }
 
 pub fn App.total_stars(self) -> Size { @earlier_stars + @party_stars() }
@@ -103,10 +103,10 @@ spec fn App.has_played(self, before: App, action: Action) -> Bool {
       )
     :hand(guest) if guest <= last =>
       now.is_only_rearranged(was) and now.division.is_handed(was.division, before.selected, guest)
-    :undo if was.last_serving is some(serving) =>
+    :undo if was.last_serving() is some(serving) =>
       now.is_only_rearranged(was) and now.division == serving.division
     :serve if not was.is_as_served() =>
-      now.division == was.division and now.is_as_served() and now.servings == was.servings + 1
+      now.division == was.division and now.is_as_served() and now.servings() == was.servings() + 1
     else => identical(now, was)
   }
 }
@@ -142,7 +142,7 @@ pub fn App.act(edit self, pressed: Action?) {
       and Int(@party.occasion)
         == min(Int(ended.occasion) + if is_won { 1 } else { 0 }, Occasion.all.size - 1)
       and @earlier_stars
-        == old @earlier_stars + if is_won { ended.occasion.stars(ended.servings) } else { 0 }
+        == old @earlier_stars + if is_won { ended.occasion.stars(ended.servings()) } else { 0 }
   } else {
     @earlier_stars == old @earlier_stars and (not is_over or identical(@party, old @party))
   }
@@ -162,7 +162,7 @@ pub fn App.act(edit self, pressed: Action?) {
 
 fn App.play(edit self, action: Action) {
   proved require @party.outcome is none, @notice is none
-  claim never panics except [party.count_is_full]
+  claim never panics
 
   guests = @party.division.guests()
   match action {

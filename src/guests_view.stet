@@ -52,14 +52,14 @@ pub fn draw(edit frame: Frame, current: Party) {
 
 fn heading(current: Party) -> Text {
   if current.outcome is not none { return "Piece:" }
-  if current.servings == 0 { return "Nobody has had a taste yet." }
+  if current.servings() == 0 { return "Nobody has had a taste yet." }
   if current.is_as_served() { return "The guests say:" }
   "At the last serving, before your changes:"
 }
 
 fn draw_remark(edit frame: Frame, row: Int, current: Party, guest: Size) {
   relative = family.seated(guest)
-  serving = current.last_serving
+  serving = current.last_serving()
     else return frame.put(speech_column, row, relative.greeting, ink(paint.gray))
 
   said = serving.remarks[guest]

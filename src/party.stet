@@ -20,8 +20,8 @@ pub type Party {
   // The cake as it stands, which the next serving will use.
   pub readonly division: Division,
   pub readonly notebook: List<Notes>,
-  pub readonly servings: Size = 0,
-  pub readonly last_serving: Serving? = none,
+  // Every serving so far, oldest first.
+  pub readonly history: List<Serving> = [],
   pub readonly outcome: Outcome? = none,
 }
   // There's always a fair answer, and the player is cutting the same cake for the same guests.
@@ -30,14 +30,13 @@ pub type Party {
   // A party never ends with anyone envious.
   claim if @outcome is not none { @puzzle.is_envy_free(@division) }
   // A fair serving never goes unrewarded, and a win takes one.
-  claim if @last_serving is some(serving) {
-    @puzzle.is_envy_free(serving.division) == (@outcome == :won)
-  } else {
-    @outcome != :won
+  claim if @history.is_empty() { @outcome != :won }
+  claim every at, serving in @history {
+    @puzzle.is_envy_free(serving.division) == (@outcome == :won and at == @history.size - 1)
   }
   // Everything that the player has been told is true.
   claim is_true_notebook(@notebook, @puzzle.guests)
-  claim if @last_serving is some(serving) { serving.is_true(@puzzle) }
+  claim every serving in @history { serving.is_true(@puzzle) }
   // The cake and the tastes never change.
   claim every method {
     identical(@puzzle, old @puzzle) and @occasion == old @occasion
@@ -45,7 +44,7 @@ pub type Party {
   // A taste is in the notebook once a clue has named it, and no sooner.
   claim every guest, notes in @notebook {
     every topping: Topping {
-      if was_named(@last_serving, guest, topping) { notes.feeling(topping) is not none }
+      if was_named(@history.last(), guest, topping) { notes.feeling(topping) is not none }
     }
   }
   claim every method {
@@ -53,13 +52,14 @@ pub type Party {
       every topping: Topping {
         was_known = (old @notebook)[guest].feeling(topping) is not none
         (notes.feeling(topping) is not none)
-          == (was_known or was_named(@last_serving, guest, topping))
+          == (was_known or was_named(@history.last(), guest, topping))
       }
     }
   }
-  // New clues always cost a serving.
+  // New clues always cost a serving, and earlier servings stay as they were.
   claim every method {
-    @last_serving == old @last_serving or @servings == old @servings + 1
+    @history == old @history
+      or (@history.size == old @history.size + 1 and @history[..@history.size - 1] == old @history)
   }
   // Once the secrets are out, there's no going back to the cake.
   claim every method {
@@ -88,8 +88,7 @@ pub spec fn Party.is_fresh(self) -> Bool {
     and @puzzle.needs_other_cuts(@division.edges)
     and @division.is_even()
     and @outcome is none
-    and @servings == 0
-    and @last_serving is none
+    and @history.is_empty()
     and every notes in @notebook {
       every topping: Topping { notes.feeling(topping) is none }
     }
@@ -112,6 +111,10 @@ pub fn Party.of(occasion: Occasion, take puzzle: Puzzle, take answer: Division) 
 }
 
 pub fn Party.cake(self) -> [Slice] { @puzzle.cake }
+
+pub fn Party.servings(self) -> Size { @history.size }
+
+pub fn Party.last_serving(self) -> read Serving? { @history.last() }
 
 // The kinds of topping that are on this cake.
 pub fn Party.menu(self) -> List<Topping> {
@@ -138,11 +141,11 @@ pub fn Party.known_feeling(self, guest: Size, topping: Topping) -> Feeling? {
 // Whether the guests' last remarks are about the cake as it stands.
 pub fn Party.is_as_served(self) -> Bool {
   claim result
-    == (@last_serving is some(serving)
+    == (@last_serving() is some(serving)
       and serving.division.edges == @division.edges
       and serving.division.plates == @division.plates)
 
-  @last_serving?.division == @division
+  @last_serving()?.division == @division
 }
 
 // Whether the cake and the tastes are the same.
@@ -154,8 +157,7 @@ pub spec fn Party.has_puzzle_of(self, other: Party) -> Bool {
 pub spec fn Party.is_only_rearranged(self, before: Party) -> Bool {
   @has_puzzle_of(before)
     and @notebook == before.notebook
-    and @servings == before.servings
-    and @last_serving == before.last_serving
+    and @history == before.history
     and @outcome == before.outcome
 }
 
@@ -182,9 +184,9 @@ pub fn Party.hand(edit self, piece: Size, guest: Size) {
 pub fn Party.undo(edit self) {
   require @outcome is none
   claim @is_only_rearranged(old self)
-  claim @division == if @last_serving is some(serving) { serving.division } else { old @division }
+  claim @division == if @last_serving() is some(serving) { serving.division } else { old @division }
 
-  if @last_serving is some(serving) { @division = serving.division }
+  if @last_serving() is some(serving) { @division = serving.division }
 }
 
 pub fn Party.serve(edit self) {
@@ -192,7 +194,7 @@ pub fn Party.serve(edit self) {
 
   // Any fair answer wins, and nothing else does.
   claim if @puzzle.is_envy_free(@division) { @outcome == :won } else { @outcome is none }
-  claim @division == old @division and @is_as_served() and @servings == old @servings + 1
+  claim @division == old @division and @is_as_served() and @servings() == old @servings() + 1
 
   remarks = List.filled_by(@notebook.size, guest => {
     remark.react(@puzzle, @division, guest, @notebook[guest])
@@ -201,18 +203,14 @@ pub fn Party.serve(edit self) {
   @notebook = List.filled_by(remarks.size, guest => @notebook[guest].after(remarks[guest].clue))
 
   if remarks.all(said => not said.is_envious) { @outcome = :won }
-  @last_serving = Serving { division: @division, remarks }
-  @servings = Size.of(@servings + 1) else count_is_full()
+  @history.push(Serving { division: @division, remarks })
 }
-
-// It has a name so that a claim can allow this one panic, which takes 2^56 servings.
-pub fn count_is_full() -> never { panic("there are too many servings to count") }
 
 // Ends the party by laying out a fair answer.
 pub fn Party.give_up(edit self) {
   proved require @outcome is none
   claim never panics
-  claim @outcome == :gave_up and @servings == old @servings
+  claim @outcome == :gave_up and @servings() == old @servings()
 
   @division = @answer
   @outcome = :gave_up
@@ -226,8 +224,7 @@ pub spec fn Party.differs_only_in_secrets(self, other: Party) -> Bool {
     and @puzzle.cake == other.puzzle.cake
     and @division == other.division
     and @notebook == other.notebook
-    and @servings == other.servings
-    and @last_serving == other.last_serving
+    and @history == other.history
 }
 
 // Nothing that a party in play gives out depends on a secret. A new method for the screen belongs
@@ -235,6 +232,7 @@ pub spec fn Party.differs_only_in_secrets(self, other: Party) -> Bool {
 pub proof fn secrets_are_kept(one: Party, other: Party) {
   require one.differs_only_in_secrets(other)
   claim one.cake() == other.cake() and one.menu() == other.menu()
+  claim one.servings() == other.servings() and one.last_serving() == other.last_serving()
   claim one.is_as_served() == other.is_as_served()
   claim one.revealed() == other.revealed()
   claim every guest in 0..one.division.guests() {

@@ -16,7 +16,7 @@ fn family_party() -> Party {
 test "an unfair serving gives away only its clues" {
   var party = family_party()
   party.serve()
-  expect party.outcome is none and party.revealed() is none and party.servings == 1
+  expect party.outcome is none and party.revealed() is none and party.servings() == 1
   expect party.notebook[2].feeling(:nut) == :hates
   expect party.notebook.all(notes => notes.feelings.count(known => known is not none) == 1)
 }
@@ -37,6 +37,16 @@ test "undo goes back to the last serving" {
   expect not party.is_as_served()
   party.undo()
   expect party.division == family_party().division
+}
+
+test "every serving is kept, in order" {
+  var party = family_party()
+  party.serve()
+  first = party.history[0]
+  party.slide(2, :right)
+  party.serve()
+  expect party.servings() == 2 and party.history[0] == first
+  expect party.history.map(serving => serving.division.edges) == [[0, 2, 4, 6], [0, 2, 5, 6]]
 }
 
 test "giving up shows a fair answer, and isn't a win" {
@@ -60,7 +70,7 @@ test "guests are envious just when the model says" (
       :undo => party.undo()
       :serve => {
         party.serve()
-        serving = party.last_serving else panic("it was just served")
+        serving = party.last_serving() else panic("it was just served")
         envious = model_envious(baked, party.division)
         expect serving.remarks.map(said => said.is_envious) == envious
         expect (party.outcome == :won) == not envious.has(true)

@@ -38,7 +38,7 @@ fn servings_to_win(occasion: Occasion, seed: Int) -> Int {
     current.serve()
   }
 
-  current.servings
+  current.servings()
 }
 
 test "a player who follows the notebook wins every party, and makes par on average" {

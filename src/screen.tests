@@ -230,7 +230,7 @@ test "words and faces are true, and the notebook has just what was said until th
   size = each((80, 24), (110, 40))
   var rng = random.new(size.0), game = App.new(u64(size.1), occasion), heard = Set<(Int, Int)>()
   secrets = peek(game)
-  while game.party.servings <= 2 * occasion.par {
+  while game.party.servings() <= 2 * occasion.par {
     moved = screen_after(edit game, some_moves(edit rng), size)
     check_tastes(moved, secrets, (guest, kind) => heard.has((guest, kind)))
 
@@ -244,7 +244,7 @@ test "words and faces are true, and the notebook has just what was said until th
     check_tastes(served, secrets, (guest, kind) => heard.has((guest, kind)))
     status = served.lines[served.row_of("another plate.")].trim()
     expect status.starts_with("{served.lines.count(line => line.contains("✗"))} guest")
-    expect status.contains("give up") == (game.party.servings > occasion.par)
+    expect status.contains("give up") == (game.party.servings() > occasion.par)
   }
 
   ended = screen_after(edit game, "gy", size)

@@ -104,7 +104,7 @@ fn draw_title(edit frame: Frame, game: App) {
   frame.put(1, 0, "Cake Without Envy", ink(paint.gold, bold: true))
   frame.append("  Party {Int(occasion) + 1}: {occasion.title}", ink(paint.chalk))
 
-  score = "Servings {game.party.servings}  Par {occasion.par}  ★ {game.total_stars()}"
+  score = "Servings {game.party.servings()}  Par {occasion.par}  ★ {game.total_stars()}"
   frame.put(frame.columns - 1 - score.char_count(), 0, score, ink(paint.chalk))
 }
 
@@ -117,12 +117,12 @@ fn status(game: App) -> Text {
 
   if current.outcome == :won { return congratulations(game) }
 
-  serving = current.last_serving
+  serving = current.last_serving()
     else return "Their tastes are secret. Serve the cake to hear what they think."
   if not current.is_as_served() { return "Serve again when you're ready." }
 
   envious = serving.remarks.count(said => said.is_envious)
-  advice = if current.servings > current.occasion.par {
+  advice = if current.servings() > current.occasion.par {
     "Keep going, or press g to give up."
   } else {
     "Slide a cut or swap some pieces."
@@ -139,7 +139,7 @@ fn congratulations(game: App) -> Text {
     "Everyone tucks in."
   }
 
-  "{stars} No envy, in {game.party.servings.with_noun("serving", "servings")}! {toast}"
+  "{stars} No envy, in {game.party.servings().with_noun("serving", "servings")}! {toast}"
 }
 
 fn key_hints(game: App) -> List<(Text, Text)> {

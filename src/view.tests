@@ -98,7 +98,7 @@ test "q quits in play, after a party and in a small window, but only closes a no
 test "serving shows every guest's remark in full" {
   var game = App.new(u64(each(0..10)), each(:lunch, :wedding))
   screen = press(edit game, "\r")
-  serving = game.party.last_serving else panic("it was just served")
+  serving = game.party.last_serving() else panic("it was just served")
   for guest, said in serving.remarks {
     expect screen.contains(speech.verdict(family.seated(guest), said))
     expect screen.contains(speech.reason(said))
@@ -135,7 +135,7 @@ test "the notebook shows what a clue gave away, and no other taste" {
   var game = App.new(u64(each(0..10)), :wedding)
   before = press(edit game, "")
   after = press(edit game, "\r")
-  serving = game.party.last_serving else panic("it was just served")
+  serving = game.party.last_serving() else panic("it was just served")
   for guest, said in serving.remarks {
     var expected: List<Text> = ["+1", "?", "?", "?", "?", "?", "?"]
     expect cells(before, guest, 51, 80) == expected
@@ -218,7 +218,7 @@ test "each win leads to the next party, and the stars add up" {
     expect press(edit game, "n").contains("★ {3 * (at + 1)}")
   }
 
-  expect game.party.occasion == :wedding and game.party.servings == 0
+  expect game.party.occasion == :wedding and game.party.servings() == 0
 }
 
 test "a win earns three stars within par, two within twice par, and otherwise one" {
@@ -346,7 +346,7 @@ test "other tastes make no difference to any cell or color, until a guest says s
     var still_alike = List<App>()
     for edit other in others {
       frame = frame_after(edit other, key)
-      if other.party.last_serving != game.party.last_serving { continue }
+      if other.party.last_serving() != game.party.last_serving() { continue }
       expect frame.runs() == seen
       still_alike.push(other)
     }
@@ -354,5 +354,5 @@ test "other tastes make no difference to any cell or color, until a guest says s
     others = still_alike
   }
 
-  expect game.party.outcome is none and game.party.servings == 17 and not others.is_empty()
+  expect game.party.outcome is none and game.party.servings() == 17 and not others.is_empty()
 }
