@@ -19,7 +19,8 @@ It needs a terminal of at least 80 by 24.
 | ← →, or h l | Slide the knife beside that piece |
 | 1 to 5 | Hand the piece to that guest, who swaps with its holder |
 | Enter or Space | Serve |
-| u | Go back to the last serving |
+| [ ] | Bring back an earlier or a later serving, with its cuts, plates and remarks |
+| u | Go back to the latest serving |
 | g, then y | Give up, and see a fair answer |
 | n | Go on, once the party is over |
 | ? | Help |

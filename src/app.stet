@@ -8,6 +8,7 @@ pub type Action =
   | select(Direction)
   | slide(Direction)
   | hand(Size)
+  | look(Direction)
   | undo
   | serve
   | next_party
@@ -94,7 +95,14 @@ spec fn App.has_played(self, before: App, action: Action) -> Bool {
     else => none
   }
 
-  @selected == selected and @notice == notice and match action {
+  in_view = match action {
+    :look(:left) if was.in_view > 1 => was.in_view - 1
+    :look(:right) if was.in_view < was.servings() => was.in_view + 1
+    :undo | :serve => now.servings()
+    else => was.in_view
+  }
+
+  @selected == selected and @notice == notice and now.in_view == in_view and match action {
     :slide(direction) => now.is_only_rearranged(was)
       and now.division.is_slid(
         was.division,
@@ -103,10 +111,13 @@ spec fn App.has_played(self, before: App, action: Action) -> Bool {
       )
     :hand(guest) if guest <= last =>
       now.is_only_rearranged(was) and now.division.is_handed(was.division, before.selected, guest)
+    :look(_) if in_view != was.in_view =>
+      now.is_only_rearranged(was) and now.division == was.history[in_view - 1].division
     :undo if was.last_serving() is some(serving) =>
       now.is_only_rearranged(was) and now.division == serving.division
     :serve if not was.is_as_served() =>
       now.division == was.division and now.is_as_served() and now.servings() == was.servings() + 1
+    :serve => now.is_only_rearranged(was) and now.division == was.division
     else => identical(now, was)
   }
 }
@@ -169,9 +180,10 @@ fn App.play(edit self, action: Action) {
     :select(direction) => @selected = (@selected + direction.step).floor_mod(guests)
     :slide(direction) => @party.slide(@knife(), direction)
     :hand(guest) => if guest < guests { @party.hand(@selected, guest) }
+    :look(direction) => @party.look_at(@party.in_view + direction.step)
     :undo => @party.undo()
-    // A key that bounces or is held down mustn't cost a serving.
-    :serve => if not @party.is_as_served() { @party.serve() }
+    // A key that bounces or is held down mustn't cost a serving. It only shows the latest again.
+    :serve => if @party.is_as_served() { @party.undo() } else { @party.serve() }
     :ask_to_give_up => @notice = :give_up_question
     :next_party | :confirm | :help => {}
   }

@@ -134,8 +134,8 @@ fn draw_plates(edit frame: Frame, game: App, edges: [Int], row: Int, shape: Shap
 // An envious guest looks toward the plate that they want.
 fn face(current: Party, guest: Size) -> Str {
   if current.outcome is not none { return "(^u^)" }
-  serving = current.last_serving() else return "(o.o)"
-  if not current.is_as_served() { return "(o.o)" }
+  serving = current.serving_in_view() else return "(o.o)"
+  if not current.is_as_viewed() { return "(o.o)" }
 
   said = serving.remarks[guest]
   plates = serving.division.plates

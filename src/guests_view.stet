@@ -1,5 +1,5 @@
-// The bottom of the screen: two rows for each guest, with what they said at the last serving and
-// their part of the notebook. Once the party is over, each plate's worth replaces the remarks.
+// The bottom of the screen: two rows for each guest, with what they said at the serving in view
+// and their part of the notebook. Once the party is over, each plate's worth replaces the remarks.
 import extra/tui { Frame }
 import ./division { Division }
 import ./family
@@ -53,13 +53,15 @@ pub fn draw(edit frame: Frame, current: Party) {
 fn heading(current: Party) -> Text {
   if current.outcome is not none { return "Piece:" }
   if current.servings() == 0 { return "Nobody has had a taste yet." }
-  if current.is_as_served() { return "The guests say:" }
-  "At the last serving, before your changes:"
+
+  serving = "Serving {current.in_view} of {current.servings()}"
+  if not current.is_as_viewed() { return "{serving}, before your changes:" }
+  "{serving}. The guests {if current.in_view == current.servings() { "say" } else { "said" }}:"
 }
 
 fn draw_remark(edit frame: Frame, row: Int, current: Party, guest: Size) {
   relative = family.seated(guest)
-  serving = current.last_serving()
+  serving = current.serving_in_view()
     else return frame.put(speech_column, row, relative.greeting, ink(paint.gray))
 
   said = serving.remarks[guest]
@@ -69,7 +71,7 @@ fn draw_remark(edit frame: Frame, row: Int, current: Party, guest: Size) {
     frame.put(1, row + 1, "✓ content", ink(paint.green))
   }
 
-  style = ink(if current.is_as_served() { paint.chalk } else { paint.gray })
+  style = ink(if current.is_as_viewed() { paint.chalk } else { paint.gray })
   frame.put(speech_column, row, speech.verdict(relative, said), style)
   frame.put(speech_column, row + 1, speech.reason(said), style)
 }

@@ -12,8 +12,9 @@ const page = """
   KEYS
     ↑ ↓ Tab  choose a piece              Enter  serve (or Space)
     ← →      slide the knife beside it   u      go back to the last serving
-    1-5      hand it to that guest       g      give up, and see an answer
-    h j k l  the same as the arrows      q      quit
+    1-5      hand it to that guest       [ ]    an earlier or later serving
+    h j k l  the same as the arrows      g      give up, and see an answer
+                                         q      quit
 
   WHAT A PIECE IS WORTH
   Each slice of cake is +1 to everyone. Each topping on it is +5 to a guest

@@ -22,11 +22,14 @@ pub type Party {
   pub readonly notebook: List<Notes>,
   // Every serving so far, oldest first.
   pub readonly history: List<Serving> = [],
+  // The number of the serving whose remarks are shown, from 1. It's 0 until there is one.
+  pub readonly in_view: Size = 0,
   pub readonly outcome: Outcome? = none,
 }
   // There's always a fair answer, and the player is cutting the same cake for the same guests.
   claim @puzzle.is_envy_free(@answer) and @puzzle.fits(@division)
   claim @puzzle.guests.size == @occasion.guests
+  claim @in_view <= @history.size and (@in_view == 0) == @history.is_empty()
   // A party never ends with anyone envious.
   claim if @outcome is not none { @puzzle.is_envy_free(@division) }
   // A fair serving never goes unrewarded, and a win takes one.
@@ -116,6 +119,8 @@ pub fn Party.servings(self) -> Size { @history.size }
 
 pub fn Party.last_serving(self) -> read Serving? { @history.last() }
 
+pub fn Party.serving_in_view(self) -> read Serving? { @history.get(@in_view - 1) }
+
 // The kinds of topping that are on this cake.
 pub fn Party.menu(self) -> List<Topping> {
   Topping.all.filter(topping => cake.amount(@puzzle.cake, topping) > 0)
@@ -138,7 +143,7 @@ pub fn Party.known_feeling(self, guest: Size, topping: Topping) -> Feeling? {
   @puzzle.guests[guest].feeling(topping)
 }
 
-// Whether the guests' last remarks are about the cake as it stands.
+// Whether the cuts and plates are those of the latest serving.
 pub fn Party.is_as_served(self) -> Bool {
   claim result
     == (@last_serving() is some(serving)
@@ -148,12 +153,19 @@ pub fn Party.is_as_served(self) -> Bool {
   @last_serving()?.division == @division
 }
 
+// Whether the remarks in view are about the cake as it stands.
+pub fn Party.is_as_viewed(self) -> Bool {
+  claim result == (@in_view > 0 and @history[@in_view - 1].division == @division)
+
+  @serving_in_view()?.division == @division
+}
+
 // Whether the cake and the tastes are the same.
 pub spec fn Party.has_puzzle_of(self, other: Party) -> Bool {
   identical(@puzzle, other.puzzle) and @occasion == other.occasion
 }
 
-// Whether nothing has changed since `before` but the cuts and the plates.
+// Whether nothing has changed since `before` but the cuts, the plates and the serving in view.
 pub spec fn Party.is_only_rearranged(self, before: Party) -> Bool {
   @has_puzzle_of(before)
     and @notebook == before.notebook
@@ -168,6 +180,7 @@ pub fn Party.slide(edit self, cut: Size, direction: Direction) {
   require @outcome is none, 1 <= cut < @division.guests()
   claim never panics
   claim @is_only_rearranged(old self) and @division.is_slid(old @division, cut, direction)
+  claim @in_view == old @in_view
 
   @division.slide(cut, direction)
 }
@@ -176,17 +189,33 @@ pub fn Party.hand(edit self, piece: Size, guest: Size) {
   require @outcome is none, piece < @division.guests(), guest < @division.guests()
   claim never panics
   claim @is_only_rearranged(old self) and @division.is_handed(old @division, piece, guest)
+  claim @in_view == old @in_view
 
   @division.hand(piece, guest)
 }
 
-// Puts the cuts and plates back as they were last served.
-pub fn Party.undo(edit self) {
+// Brings the serving with this number into view, if there is one, and lays out its cuts and plates.
+pub fn Party.look_at(edit self, number: Int) {
   require @outcome is none
   claim @is_only_rearranged(old self)
+  claim if 1 <= number <= @history.size {
+    @in_view == number and @division == @history[number - 1].division
+  } else {
+    identical(self, old self)
+  }
+
+  if not 1 <= number <= @history.size { return }
+  @in_view = number
+  @division = @history[number - 1].division
+}
+
+// Goes back to the latest serving.
+pub fn Party.undo(edit self) {
+  require @outcome is none
+  claim @is_only_rearranged(old self) and @in_view == @history.size
   claim @division == if @last_serving() is some(serving) { serving.division } else { old @division }
 
-  if @last_serving() is some(serving) { @division = serving.division }
+  @look_at(@history.size)
 }
 
 pub fn Party.serve(edit self) {
@@ -195,6 +224,7 @@ pub fn Party.serve(edit self) {
   // Any fair answer wins, and nothing else does.
   claim if @puzzle.is_envy_free(@division) { @outcome == :won } else { @outcome is none }
   claim @division == old @division and @is_as_served() and @servings() == old @servings() + 1
+  claim @in_view == @history.size
 
   remarks = List.filled_by(@notebook.size, guest => {
     remark.react(@puzzle, @division, guest, @notebook[guest])
@@ -204,6 +234,7 @@ pub fn Party.serve(edit self) {
 
   if remarks.all(said => not said.is_envious) { @outcome = :won }
   @history.push(Serving { division: @division, remarks })
+  @in_view = @history.size
 }
 
 // Ends the party by laying out a fair answer.
@@ -225,6 +256,7 @@ pub spec fn Party.differs_only_in_secrets(self, other: Party) -> Bool {
     and @division == other.division
     and @notebook == other.notebook
     and @history == other.history
+    and @in_view == other.in_view
 }
 
 // Nothing that a party in play gives out depends on a secret. A new method for the screen belongs
@@ -232,8 +264,8 @@ pub spec fn Party.differs_only_in_secrets(self, other: Party) -> Bool {
 pub proof fn secrets_are_kept(one: Party, other: Party) {
   require one.differs_only_in_secrets(other)
   claim one.cake() == other.cake() and one.menu() == other.menu()
-  claim one.servings() == other.servings() and one.last_serving() == other.last_serving()
-  claim one.is_as_served() == other.is_as_served()
+  claim one.servings() == other.servings() and one.serving_in_view() == other.serving_in_view()
+  claim one.is_as_served() == other.is_as_served() and one.is_as_viewed() == other.is_as_viewed()
   claim one.revealed() == other.revealed()
   claim every guest in 0..one.division.guests() {
     every topping: Topping {

@@ -253,3 +253,35 @@ test "words and faces are true, and the notebook has just what was said until th
   check_tastes(ended, secrets, (_, _) => true)
   check_reveal(ended, secrets)
 }
+
+test "each earlier serving is laid out with the words and faces that it had" {
+  set_time_limit(120s)
+  occasion = each(Occasion.all)
+  size = (80, 24)
+  var rng = random.new(1), game = App.new(2, occasion), served = List<(Division, Screen)>()
+  secrets = peek(game)
+  while served.size < 5 {
+    _ = press(edit game, some_moves(edit rng))
+    if secrets.is_fair(game.party.division) or game.party.is_as_served() { continue }
+    screen = screen_after(edit game, "\r", size)
+    served.push((game.party.division, screen))
+  }
+
+  (notebook, selected) = (game.party.notebook, game.selected)
+  for (key, number) in [('[', 4), ('[', 3), ('[', 2), ('[', 1), (']', 2), (']', 3), ('u', 5)] {
+    (cuts, first_seen) = served[number - 1]
+    screen = screen_after(edit game, "{key}", size)
+    expect screen.row_of("Serving {number} of 5") == screen.guest_row(0) - 1
+    check_picture(screen, secrets, cuts)
+    check_knife(screen, selected)
+    check_counts(screen, occasion.guests)
+    check_tastes(screen, secrets, (guest, kind) => notebook[guest].feelings[kind] is not none)
+    for guest, eater in secrets.guests {
+      _ = check_remark(screen, guest, eater)
+      row = screen.guest_row(guest)
+      for line in row..=row + 1 {
+        expect screen.text(line, 0, 51) == first_seen.text(line, 0, 51)
+      }
+    }
+  }
+}

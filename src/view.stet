@@ -25,6 +25,8 @@ table action_for(key: Key) -> Action? {
   :up or :char('k')           => :select(:left)
   :down or :char('j') or :tab => :select(:right)
   :enter or :char(' ')        => :serve
+  :char('[')                  => :look(:left)
+  :char(']')                  => :look(:right)
   :char('u')                  => :undo
   :char('n')                  => :next_party
   :char('g')                  => :ask_to_give_up
@@ -117,11 +119,16 @@ fn status(game: App) -> Text {
 
   if current.outcome == :won { return congratulations(game) }
 
-  serving = current.last_serving()
+  serving = current.serving_in_view()
     else return "Their tastes are secret. Serve the cake to hear what they think."
-  if not current.is_as_served() { return "Serve again when you're ready." }
+  if not current.is_as_viewed() { return "Serve again when you're ready." }
 
   envious = serving.remarks.count(said => said.is_envious)
+  if current.in_view < current.servings() {
+    wanted = "{envious.with_noun("guest", "guests")} wanted another plate"
+    return "At serving {current.in_view}, {wanted}. Press u for the latest."
+  }
+
   advice = if current.servings() > current.occasion.par {
     "Keep going, or press g to give up."
   } else {

@@ -43,13 +43,15 @@ test "each key in the README makes its move" {
     ("5", :hand(4)),
     ("\r", :serve),
     (" ", :serve),
+    ("[", :look(:left)),
+    ("]", :look(:right)),
     ("u", :undo),
     ("g", :ask_to_give_up),
     ("?", :help),
   )
 
   var typed = App.new(1, :reunion)
-  _ = press(edit typed, "\rjl")
+  _ = press(edit typed, "\rl\rl\r[jl")
   var acted = copy typed
   acted.act(action)
   expect press(edit typed, keys) == press(edit acted, "")
@@ -119,6 +121,58 @@ test "old remarks are marked as old until the change is undone" {
   changed = press(edit game, "l2")
   expect changed.contains("before your changes") and changed.count("(o.o)") == 3
   expect press(edit game, "u") == served
+}
+
+test "an earlier serving comes back with its cuts and remarks, and the notebook keeps the rest" {
+  var game = App.new(11, :lunch)
+  _ = press(edit game, "\r{right}{right}{down}\r")
+  expect game.party.division.edges == [0, 6, 8, 12]
+
+  first = press(edit game, "[")
+  expect game.party.division.edges == [0, 4, 8, 12] and game.selected == 1
+  expect first.contains("Serving 1 of 2. The guests said:") and first.contains("Servings 2")
+  expect first.contains("I'd rather have Mia's") and first.contains("It has less lemon")
+  expect first.contains("At serving 1, 3 guests wanted another plate.")
+  expect game.party.known_feeling(0, :nut) == :loves and cells(first, 0, 51, 80).has("+5")
+  expect press(edit game, "[") == first
+
+  expect press(edit game, "]\r").contains("Servings 2")
+  expect game.party.division.edges == [0, 6, 8, 12]
+
+  third = press(edit game, "[\r")
+  expect third.contains("Servings 3") and game.party.division.edges == [0, 4, 8, 12]
+  expect press(edit game, "[").contains("Serving 2 of 3")
+  expect press(edit game, "u") == third and third.contains("Serving 3 of 3. The guests say:")
+}
+
+test "changes to an earlier serving say where the remarks came from" {
+  var game = App.new(11, :lunch)
+  changed = press(edit game, "\rl\r[2")
+  expect changed.contains("Serving 1 of 2, before your changes") and changed.count("(o.o)") == 3
+  expect changed.contains("I'd rather have Mia's")
+}
+
+test "looking past either end keeps my changes" {
+  (keys, key): (Str, Str) = each(("l", "["), ("l", "]"), ("\rl\r[2", "["), ("\rl\r2", "]"))
+  var game = App.new(11, :lunch)
+  before = press(edit game, keys)
+  expect press(edit game, key) == before
+}
+
+test "Enter brings the latest serving into view for free, if it has the same cuts and plates" {
+  var game = App.new(11, :lunch)
+  latest = press(edit game, "\rl\rh\r")
+  expect not press(edit game, each("[[", "[h")).contains("Serving 3 of 3")
+  expect press(edit game, "\r") == latest
+}
+
+test "there's no looking back once a party is over, or from the next one" {
+  var game = App.new(11, :lunch), plain = copy game
+  ending = press(edit game, "\rl\rl\r[gy")
+  expect ending == press(edit plain, "\rl\rl\rgy") and press(edit game, each("[", "]")) == ending
+
+  opening = press(edit game, "n")
+  expect opening.contains("Nobody has had a taste yet.") and press(edit game, "[") == opening
 }
 
 // The words in a guest's row, from one column up to another.
@@ -266,7 +320,7 @@ test "Shift-Tab closes the help, and says no to giving up" {
 fn all_keys() -> List<Key> {
   arrows: List<Key> = [:up, :down, :left, :right, :home, :end, :page_up, :page_down]
   others: List<Key> = [:enter, :tab, :backspace, :escape, :insert, :delete, :function(1)]
-  arrows + others + "hjklungyq?12345 cz0Yé".char_list().map(char => Key.char(char))
+  arrows + others + "hjklungyq[]?12345 cz0Yé".char_list().map(char => Key.char(char))
 }
 
 test "a notice closes at any key, whatever is held down, and only a plain key does more" {
@@ -300,7 +354,7 @@ test "no keys break the screen, at any size" (
   size: (Columns, Rows),
 ) {
   set_time_limit(120s)
-  keys = "h hhhhh l lllll j k 1 2 3 4 5 \r u n g gy ?".split(' ').list()
+  keys = "h hhhhh l lllll j k 1 2 3 4 5 \r [ ] u n g gy ?".split(' ').list()
   var game = App.new(u64(choices.size), occasion)
   for choice in choices {
     screen = press(edit game, keys[choice % keys.size], (size.0, size.1))
