@@ -1,6 +1,7 @@
 // Makes up a cake and its guests' tastes.
 import random { Rng }
 import ./cake { Slice, Topping, spots_per_slice, topping_kinds }
+import ./deduction
 import ./division { Division }
 import ./occasion { Occasion }
 import ./puzzle { Puzzle }
@@ -16,6 +17,7 @@ pub fn bake(occasion: Occasion, edit rng: Rng) -> (Puzzle, Division) {
   claim result.0.is_envy_free(result.1)
   claim result.0.guests.size == occasion.guests and result.0.cake.size == occasion.slices
   claim are_varied(result.0.guests)
+  claim every guest in result.0.guests { deduction.is_candidate(guest, result.0.cake) }
   claim if Division.even(occasion.slices, occasion.guests) returns even {
     result.0.needs_other_cuts(even.edges)
   }

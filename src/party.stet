@@ -3,6 +3,7 @@
 import random { Rng }
 import ./bakery
 import ./cake { Slice, Topping }
+import ./deduction
 import ./division { Direction, Division }
 import ./occasion { Occasion }
 import ./puzzle { Puzzle }
@@ -20,6 +21,9 @@ pub type Party {
   // The cake as it stands, which the next serving will use.
   pub readonly division: Division,
   pub readonly notebook: List<Notes>,
+  // For each guest, the tastes that they could have. Each serving narrows these, so that the
+  // worksheet never has to go through the history.
+  possible: List<List<Tastes>>,
   // Every serving so far, oldest first.
   pub readonly history: List<Serving> = [],
   // The number of the serving whose remarks are shown, from 1. It's 0 until there is one.
@@ -40,6 +44,13 @@ pub type Party {
   // Everything that the player has been told is true.
   claim is_true_notebook(@notebook, @puzzle.guests)
   claim every serving in @history { serving.is_true(@puzzle) }
+  // The possible tastes are just those that fit what's been heard, so they include the real ones.
+  claim every eater in @puzzle.guests { deduction.is_candidate(eater, @puzzle.cake) }
+  claim @possible.size == @notebook.size and every guest, guesses in @possible {
+    every guess: Tastes {
+      guesses.has(guess) == is_possible(guess, @puzzle.cake, guest, @notebook[guest], @history)
+    }
+  }
   // The cake and the tastes never change.
   claim every method {
     identical(@puzzle, old @puzzle) and @occasion == old @occasion
@@ -85,6 +96,29 @@ spec fn Serving.is_true(self, puzzle: Puzzle) -> Bool {
     and every guest, said in @remarks { said.is_true(puzzle, @division, guest) }
 }
 
+spec fn is_possible(
+  guess: Tastes,
+  cake: [Slice],
+  guest: Size,
+  notes: Notes,
+  history: [Serving],
+) -> Bool {
+  deduction.is_candidate(guess, cake)
+    and notes.is_true(guess)
+    and every serving in history { serving.is_explained(guess, cake, guest) }
+}
+
+// Whether the guest would have been content or envious as they said, had they these tastes, and no
+// plate would have been worth more than the one that they asked for.
+spec fn Serving.is_explained(self, guess: Tastes, cake: [Slice], guest: Size) -> Bool {
+  said = @remarks.get(guest) else return false
+  count = @division.guests()
+  if @division.slices() != cake.size or guest >= count or said.other >= count { return false }
+
+  said.is_envious == not deduction.is_best(guess, cake, @division, guest)
+    and (not said.is_envious or deduction.is_best(guess, cake, @division, said.other))
+}
+
 // How a party opens: the guests differ, the cuts need moving, and nothing has been given away.
 pub spec fn Party.is_fresh(self) -> Bool {
   bakery.are_varied(@puzzle.guests)
@@ -107,10 +141,12 @@ pub fn Party.new(occasion: Occasion, edit rng: Rng) -> Party {
 // Starts a party with a cake that's already baked.
 pub fn Party.of(occasion: Occasion, take puzzle: Puzzle, take answer: Division) -> Party {
   proved require puzzle.is_envy_free(answer) and puzzle.guests.size == occasion.guests
+  proved require every eater in puzzle.guests { deduction.is_candidate(eater, puzzle.cake) }
 
   division = Division.even(puzzle.cake.size, puzzle.guests.size)
   notebook = List.filled(puzzle.guests.size, Notes {})
-  Party { occasion, puzzle, answer, division, notebook }
+  possible = List.filled(puzzle.guests.size, deduction.candidates(puzzle.cake))
+  Party { occasion, puzzle, answer, division, notebook, possible }
 }
 
 pub fn Party.cake(self) -> [Slice] { @puzzle.cake }
@@ -231,6 +267,10 @@ pub fn Party.serve(edit self) {
   })
 
   @notebook = List.filled_by(remarks.size, guest => @notebook[guest].after(remarks[guest].clue))
+  @possible = List.filled_by(remarks.size, guest => @possible[guest].filter(guess => {
+    @notebook[guest].agree_with(guess)
+      and deduction.explains(guess, @puzzle.cake, @division, guest, remarks[guest])
+  }))
 
   if remarks.all(said => not said.is_envious) { @outcome = :won }
   @history.push(Serving { division: @division, remarks })

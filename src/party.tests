@@ -1,15 +1,20 @@
-import ./samples { divided, family, model_envious }
+import ./samples { cake_of, divided, model_envious, tastes_of }
 
 type Move = slide(u8, Direction) | hand(u8, u8) | undo | serve
+
+// One guest loves cherries, another frosting, and Grandpa loves lemon and can't stand nuts.
+fn family() -> Puzzle {
+  Puzzle {
+    cake: cake_of("cc c fn fn l ."),
+    guests: [tastes_of(loves: "c"), tastes_of(loves: "f"), tastes_of(loves: "l", hates: "n")],
+  }
+}
 
 // It starts with Grandpa holding the nuts.
 fn family_party() -> Party {
   Party {
-    occasion: :lunch,
-    puzzle: family(),
-    answer: divided([0, 2, 4, 6], [0, 1, 2]),
+    ..Party.of(:lunch, family(), divided([0, 2, 4, 6], [0, 1, 2])),
     division: divided([0, 2, 4, 6], [0, 2, 1]),
-    notebook: List.filled(3, Notes {}),
   }
 }
 
@@ -19,6 +24,17 @@ test "an unfair serving gives away only its clues" {
   expect party.outcome is none and party.revealed() is none and party.servings() == 1
   expect party.notebook[2].feeling(:nut) == :hates
   expect party.notebook.all(notes => notes.feelings.count(known => known is not none) == 1)
+}
+
+test "a serving narrows the possible tastes by more than the notebook does" {
+  var party = family_party()
+  expect party.possible.all(guesses => guesses.size == 4 * 3 * 3 * 3)
+  party.serve()
+
+  // He only said that he hates nuts, but he passed over the cherries for the lemon.
+  expect party.possible[2].all(guess => guess.feeling(:nut) is :hates)
+  expect party.possible[2].all(guess => guess.feeling(:cherry) is :ignores | :hates)
+  expect every guest, eater in family().guests { party.possible[guest].has(eater) }
 }
 
 test "a fair answer wins even if it isn't the baker's" {

@@ -28,6 +28,14 @@ pub spec fn Notes.is_true(self, guest: Tastes) -> Bool {
   }
 }
 
+pub fn Notes.agree_with(self, guess: Tastes) -> Bool {
+  claim result == @is_true(guess)
+
+  Topping.all.all(
+    topping => @feeling(topping) is none or @feeling(topping) == guess.feeling(topping)
+  )
+}
+
 // What each clue tells the player.
 pub spec fn Clue.is_true(self, guest: Tastes, taken: [Slice], left: [Slice]) -> Bool {
   match self {

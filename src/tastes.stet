@@ -16,6 +16,12 @@ pub data Tastes { feelings: [Feeling; topping_kinds] = [:ignores; topping_kinds]
 
 pub fn Tastes.feeling(self, topping: Topping) -> Feeling { @feelings[Int(topping)] }
 
+pub fn Tastes.with_feeling(self, topping: Topping, feeling: Feeling) -> Tastes {
+  var changed = copy self
+  changed.feelings[Int(topping)] = feeling
+  changed
+}
+
 // What one kind of topping adds to a piece, or takes away.
 pub fn Tastes.points(self, piece: [Slice], topping: Topping) -> Int {
   claim never panics

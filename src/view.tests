@@ -372,15 +372,29 @@ test "confetti falls after a win, and the knife is put away" {
   expect won.contains("·") and not won.contains("┃")
 }
 
-// Games that are like this one but for one taste, and for the answer and the cakes to come.
+// Changes one taste. If that adds or removes a love, another changes too, to leave just one.
+fn altered(eater: Tastes, menu: [cake.Topping], at: Size) -> Tastes {
+  was = eater.feeling(menu[at])
+  feeling = Feeling.all[(Int(was) + 1) % Feeling.all.size]
+  var twin = eater.with_feeling(menu[at], feeling)
+  if was is :loves { twin = twin.with_feeling(menu[(at + 1) % menu.size], :loves) }
+  for topping in menu {
+    if feeling is :loves and eater.feeling(topping) is :loves {
+      twin = twin.with_feeling(topping, :likes)
+    }
+  }
+
+  twin
+}
+
+// Games that are like this one but for one guest's tastes, the answer and the cakes to come.
 fn twins(game: App) -> List<App> {
   secrets = peek(game)
   var games = List<App>()
   for guest, eater in secrets.guests {
-    for topping in game.party.menu() {
+    for at in 0..game.party.menu().size {
       var twin = copy secrets
-      twin.guests[guest].feelings[Int(topping)] =
-        Feeling.all[(Int(eater.feeling(topping)) + 1) % Feeling.all.size]
+      twin.guests[guest] = altered(eater, game.party.menu(), at)
       answer = solver.fair_answers(twin).last() else continue
       games.push(App.of(Party.of(game.party.occasion, twin, answer), random.new(0)))
     }
