@@ -9,6 +9,7 @@ import ./occasion { Occasion }
 import ./puzzle { Puzzle }
 import ./remark { Notes, Remark }
 import ./tastes { Feeling, Tastes }
+import ./worksheet
 
 pub type Outcome = won | gave_up
 
@@ -177,6 +178,13 @@ pub fn Party.known_feeling(self, guest: Size, topping: Topping) -> Feeling? {
 
   if @outcome is none { return @notebook[guest].feeling(topping) }
   @puzzle.guests[guest].feeling(topping)
+}
+
+// What follows about the cake as it stands, from all that one guest has said.
+pub fn Party.worksheet_entry(self, guest: Size) -> worksheet.Entry {
+  require guest < @division.guests()
+
+  worksheet.work_out(@possible[guest], @puzzle.cake, @division, guest)
 }
 
 // Whether the cuts and plates are those of the latest serving.
