@@ -19,6 +19,7 @@ It needs a terminal of at least 80 by 24.
 | ← →, or h l | Slide the knife beside that piece |
 | 1 to 5 | Hand the piece to that guest, who swaps with its holder |
 | Enter or Space | Serve |
+| w | Switch between the remarks and the worksheet |
 | [ ] | Bring back an earlier or a later serving, with its cuts, plates and remarks |
 | u | Go back to the latest serving |
 | g, then y | Give up, and see a fair answer |
@@ -28,6 +29,13 @@ It needs a terminal of at least 80 by 24.
 
 Each slice of cake is worth 1 to everyone. Each topping adds 5 for a guest who loves it, 2 if they
 like it, 0 if they don't care and -3 if they hate it.
+
+The worksheet does the sums. For each guest it has the least and the most that each piece could be
+worth, as in `-8..18`, with their own piece in brackets. Its verdict is "content" or "envious" if
+they'd be so with all the tastes that they could have, and otherwise "unsure". Those are the tastes
+that love just one topping, agree with the notebook, and would have made the guest content or
+envious at every serving, as they said, with any plate that they asked for among the best. The
+worksheet and looking back are both free.
 
 ## What's proved
 

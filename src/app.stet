@@ -9,6 +9,7 @@ pub type Action =
   | slide(Direction)
   | hand(Size)
   | look(Direction)
+  | toggle_worksheet
   | undo
   | serve
   | next_party
@@ -24,6 +25,8 @@ pub type App {
   pub readonly party: Party,
   // The piece that the player is working on.
   pub readonly selected: Size = 0,
+  // Whether the worksheet takes the place of the remarks, while the party is in play.
+  pub readonly shows_worksheet: Bool = false,
   pub readonly notice: Notice? = none,
   earlier_stars: Size = 0,
 }
@@ -42,6 +45,7 @@ pub type App {
 
 pub fn App.new(seed: u64, first: Occasion) -> App {
   claim result.party.is_fresh() and result.party.occasion == first and result.earlier_stars == 0
+  claim not result.shows_worksheet
 
   var rng = random.new(seed)
   opening = Party.new(first, edit rng)
@@ -77,6 +81,7 @@ fn App.start_next_party(edit self) {
   @earlier_stars = @total_stars()
   @party = Party.new(@next_occasion(), edit @rng)
   @selected = 0
+  @shows_worksheet = false
 }
 
 // What each action does to a party in play.
@@ -102,6 +107,13 @@ spec fn App.has_played(self, before: App, action: Action) -> Bool {
     else => was.in_view
   }
 
+  shows_worksheet = match action {
+    :toggle_worksheet => not before.shows_worksheet
+    :serve => false
+    else => before.shows_worksheet
+  }
+
+  if @shows_worksheet != shows_worksheet { return false }
   @selected == selected and @notice == notice and now.in_view == in_view and match action {
     :slide(direction) => now.is_only_rearranged(was)
       and now.division.is_slid(
@@ -135,6 +147,7 @@ pub fn App.act(edit self, pressed: Action?) {
   claim if old @notice is some(shown) {
     @notice is none
       and @selected == old @selected
+      and @shows_worksheet == old @shows_worksheet
       and if shown is :give_up_question and pressed == :confirm {
         @party.outcome == :gave_up
       } else {
@@ -150,6 +163,7 @@ pub fn App.act(edit self, pressed: Action?) {
     ended = old @party
     is_won = ended.outcome == :won
     @party.is_fresh()
+      and not @shows_worksheet
       and Int(@party.occasion)
         == min(Int(ended.occasion) + if is_won { 1 } else { 0 }, Occasion.all.size - 1)
       and @earlier_stars
@@ -181,9 +195,13 @@ fn App.play(edit self, action: Action) {
     :slide(direction) => @party.slide(@knife(), direction)
     :hand(guest) => if guest < guests { @party.hand(@selected, guest) }
     :look(direction) => @party.look_at(@party.in_view + direction.step)
+    :toggle_worksheet => @shows_worksheet = not @shows_worksheet
     :undo => @party.undo()
-    // A key that bounces or is held down mustn't cost a serving. It only shows the latest again.
-    :serve => if @party.is_as_served() { @party.undo() } else { @party.serve() }
+    :serve => {
+      // A key that bounces or is held down mustn't cost a serving. It only shows the latest again.
+      if @party.is_as_served() { @party.undo() } else { @party.serve() }
+      @shows_worksheet = false
+    }
     :ask_to_give_up => @notice = :give_up_question
     :next_party | :confirm | :help => {}
   }

@@ -1,5 +1,6 @@
 // The bottom of the screen: two rows for each guest, with what they said at the serving in view
-// and their part of the notebook. Once the party is over, each plate's worth replaces the remarks.
+// or their part of the worksheet, and their part of the notebook. Once the party is over, each
+// plate's worth replaces the remarks.
 import extra/tui { Frame }
 import ./division { Division }
 import ./family
@@ -8,6 +9,7 @@ import ./paint { ink }
 import ./party { Party }
 import ./puzzle { Puzzle }
 import ./speech
+import ./worksheet_view
 
 const rows_per_guest = 2
 const speech_column = 11
@@ -22,7 +24,7 @@ pub const max_columns = 90
 // There's a heading above the guests, and a legend below them.
 pub fn min_rows(guests: Size) -> Size { guests * rows_per_guest + 2 }
 
-pub fn draw(edit frame: Frame, current: Party) {
+pub fn draw(edit frame: Frame, current: Party, shows_worksheet: Bool) {
   guests = current.division.guests()
   pitch = (frame.rows - 2) / guests
   notebook_column = frame.columns - notebook_view.width(current)
@@ -33,6 +35,8 @@ pub fn draw(edit frame: Frame, current: Party) {
     frame.put(1, row, "{guest + 1} {relative.title}", ink(relative.color, bold: true))
     if revealed is some(secrets) {
       draw_worths(edit frame, row, secrets, current.division, guest)
+    } else if shows_worksheet {
+      worksheet_view.draw_entry(edit frame, speech_column, row, current, guest)
     } else {
       draw_remark(edit frame, row, current, guest)
     }
@@ -44,7 +48,12 @@ pub fn draw(edit frame: Frame, current: Party) {
     }
   }
 
-  frame.put(1, 0, heading(current), ink(paint.gray))
+  if shows_worksheet and revealed is none {
+    worksheet_view.draw_heading(edit frame, 0, current.division)
+  } else {
+    frame.put(1, 0, heading(current), ink(paint.gray))
+  }
+
   if revealed is not none { draw_owners(edit frame, current.division) }
   notebook_view.draw_heading(edit frame, notebook_column, 0, current)
   notebook_view.draw_legend(edit frame, frame.rows - 1, current)

@@ -9,12 +9,11 @@ const page = """
   Give each guest a piece, so that nobody would rather have another plate.
   Each serving gets a clue from everyone. Win within par for three stars.
 
-  KEYS
     ↑ ↓ Tab  choose a piece              Enter  serve (or Space)
-    ← →      slide the knife beside it   u      go back to the last serving
+    ← →      slide the knife beside it   u      go back to the latest serving
     1-5      hand it to that guest       [ ]    an earlier or later serving
     h j k l  the same as the arrows      g      give up, and see an answer
-                                         q      quit
+    w        worksheet or remarks        q      quit
 
   WHAT A PIECE IS WORTH
   Each slice of cake is +1 to everyone. Each topping on it is +5 to a guest
@@ -22,9 +21,12 @@ const page = """
   it. A guest only envies a piece that's worth more, so a tie is fine.
   Everyone loves just one topping, and tastes are new at each party.
 
-  THE NOTEBOOK
+  THE NOTEBOOK AND THE WORKSHEET
   Beside each guest are their tastes, with ? for one that's still secret.
   Below those, ×2 means that there are two of that on their plate right now.
+  The worksheet has the least..most that each piece could be worth to them,
+  with [their own]. Its verdict is content or envious if they'd be so with
+  all the tastes that fit what you've heard, and otherwise it's unsure.
 
   Press any key to go back to the cake.
   """

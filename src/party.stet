@@ -320,4 +320,8 @@ pub proof fn secrets_are_kept(one: Party, other: Party) {
       one.known_feeling(guest, topping) == other.known_feeling(guest, topping)
     }
   }
+
+  claim every guest in 0..one.division.guests() {
+    one.worksheet_entry(guest) == other.worksheet_entry(guest)
+  }
 }

@@ -27,6 +27,7 @@ table action_for(key: Key) -> Action? {
   :enter or :char(' ')        => :serve
   :char('[')                  => :look(:left)
   :char(']')                  => :look(:right)
+  :char('w')                  => :toggle_worksheet
   :char('u')                  => :undo
   :char('n')                  => :next_party
   :char('g')                  => :ask_to_give_up
@@ -70,9 +71,14 @@ pub fn show(edit game: App) {
 }
 
 fn draw(edit frame: Frame, game: App, time: Duration) {
-  // Drawing gets at the tastes in just two ways, which `party.secrets_are_kept` covers: by asking
-  // what's known, and from `Party.revealed`. Nor can it peek by giving up on a copy of the party.
-  claim never uses Tastes.feeling except [Party.known_feeling, guests_view.draw_worths]
+  // Drawing gets at the tastes in just three ways, which `party.secrets_are_kept` covers: by asking
+  // what's known, from the worksheet and from `Party.revealed`. Nor can it peek by giving up on a
+  // copy of the party.
+  claim never uses Tastes.feeling except [
+    Party.known_feeling,
+    Party.worksheet_entry,
+    guests_view.draw_worths,
+  ]
   claim never uses Party.give_up
 
   paint.fill(edit frame)
@@ -89,7 +95,10 @@ fn draw(edit frame: Frame, game: App, time: Duration) {
 
   band(edit frame, 0, 1, wide, (edit part) => draw_title(edit part, game))
   band(edit frame, 1, middle, wide, (edit part) => cake_view.draw(edit part, game, time))
-  band(edit frame, middle, footer, narrow, (edit part) => guests_view.draw(edit part, game.party))
+  band(edit frame, middle, footer, narrow, (edit part) => {
+    guests_view.draw(edit part, game.party, game.shows_worksheet)
+  })
+
   band(edit frame, footer, frame.rows, narrow, (edit part) => draw_footer(edit part, game))
 }
 
@@ -118,6 +127,7 @@ fn status(game: App) -> Text {
   }
 
   if current.outcome == :won { return congratulations(game) }
+  if game.shows_worksheet { return worksheet_caption(current) }
 
   serving = current.serving_in_view()
     else return "Their tastes are secret. Serve the cake to hear what they think."
@@ -136,6 +146,16 @@ fn status(game: App) -> Text {
   }
 
   "{envious.with_noun("guest wants", "guests want")} another plate. {advice}"
+}
+
+fn worksheet_caption(current: Party) -> Text {
+  subject = if current.is_as_viewed() {
+    "serving {current.in_view} of {current.servings()}"
+  } else {
+    "the cake as it stands"
+  }
+
+  "Worksheet for {subject}: each piece's least..most worth."
 }
 
 fn congratulations(game: App) -> Text {
@@ -168,6 +188,7 @@ fn key_hints(game: App) -> List<(Text, Text)> {
     ("1-{game.party.occasion.guests}", "hand it to"),
     ("Enter", "serve"),
     ("u", "undo"),
+    ("w", "sheet"),
     ("?", "help"),
     ("q", "quit"),
   ]

@@ -45,6 +45,7 @@ test "each key in the README makes its move" {
     (" ", :serve),
     ("[", :look(:left)),
     ("]", :look(:right)),
+    ("w", :toggle_worksheet),
     ("u", :undo),
     ("g", :ask_to_give_up),
     ("?", :help),
@@ -320,7 +321,7 @@ test "Shift-Tab closes the help, and says no to giving up" {
 fn all_keys() -> List<Key> {
   arrows: List<Key> = [:up, :down, :left, :right, :home, :end, :page_up, :page_down]
   others: List<Key> = [:enter, :tab, :backspace, :escape, :insert, :delete, :function(1)]
-  arrows + others + "hjklungyq[]?12345 cz0Yé".char_list().map(char => Key.char(char))
+  arrows + others + "hjklungyqw[]?12345 cz0Yé".char_list().map(char => Key.char(char))
 }
 
 test "a notice closes at any key, whatever is held down, and only a plain key does more" {
@@ -354,7 +355,7 @@ test "no keys break the screen, at any size" (
   size: (Columns, Rows),
 ) {
   set_time_limit(120s)
-  keys = "h hhhhh l lllll j k 1 2 3 4 5 \r [ ] u n g gy ?".split(' ').list()
+  keys = "h hhhhh l lllll j k 1 2 3 4 5 \r [ ] w u n g gy ?".split(' ').list()
   var game = App.new(u64(choices.size), occasion)
   for choice in choices {
     screen = press(edit game, keys[choice % keys.size], (size.0, size.1))
@@ -408,7 +409,7 @@ test "other tastes make no difference to any cell or color, until a guest says s
   var game = App.new(u64(each(0..2)), :feast), others = twins(game)
 
   // Going back and forth draws out few clues, so some secrets outlast twice the par.
-  keys = "x j 3 ? x g x \r h u k l l l u" + " l\r h\r".repeat(8)
+  keys = "x w w j 3 ? x g x \r h u k l l l u w 1 u" + " l\r h\r".repeat(8) + " [ w [ ]"
   for key in keys.split(' ') {
     seen = frame_after(edit game, key).runs()
     var still_alike = List<App>()
