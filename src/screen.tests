@@ -4,9 +4,13 @@ import random
 import ./app { App }
 import ./division { Division }
 import ./occasion { Occasion }
+import ./party { Party }
 import ./player { peek, press }
 import ./puzzle { Puzzle }
+import ./samples { cake_of, tastes_of }
+import ./solver
 import ./tastes { Tastes }
+import ./worksheet_model { model_entry }
 
 const names: List<Text> = ["Grandpa", "Mia", "Nana", "Theo", "Auntie"]
 const symbols: List<Text> = ["●", "≈", "◆", "■", "▲", "♣"]
@@ -284,4 +288,64 @@ test "each earlier serving is laid out with the words and faces that it had" {
       }
     }
   }
+}
+
+// Each range is whole, apart from the next, and under the name of the guest who holds that piece.
+fn check_worksheet(screen: Screen, current: Party) {
+  (dishes, heading) = (screen.dishes(), screen.guest_row(0) - 1)
+  for guest in 0..dishes.size {
+    (entry, row) = (model_entry(current, guest), screen.guest_row(guest))
+    expect screen.lines[row].contains("by the sums: {entry.verdict.name} ")
+
+    cells = screen.lines[row + 1].words().list()
+    for piece, dish in dishes {
+      (least, most) = (entry.ranges[piece].least, entry.ranges[piece].most)
+      range = if least == most { "{least}" } else { "{least}..{most}" }
+      expect cells[piece] == if dish.number == guest + 1 { "[{range}]" } else { range }
+
+      holder = names[dish.number - 1]
+      column = screen.column_of(heading, holder) else panic("a piece has no column")
+      below = screen.text(row + 1, column, column + holder.size)
+      expect not below.is_empty() and cells[piece].contains(below)
+    }
+  }
+
+  check_counts(screen, dishes.size)
+}
+
+test "the worksheet can be read beside the cake and the whole notebook, all through a party" {
+  set_time_limit(120s)
+  occasion = each(Occasion.all)
+  size = each((80, 24), (110, 40))
+  var rng = random.new(size.0), game = App.new(u64(size.1), occasion)
+  secrets = peek(game)
+  for round in 0..8 {
+    screen = screen_after(edit game, "w" + "[".repeat(round % 3) + some_moves(edit rng), size)
+    check_worksheet(screen, game.party)
+    check_picture(screen, secrets, game.party.division)
+    notebook = game.party.notebook
+    check_tastes(screen, secrets, (guest, kind) => notebook[guest].feelings[kind] is not none)
+    _ = press(edit game, if secrets.is_fair(game.party.division) { "w" } else { "\r" })
+  }
+}
+
+test "the widest ranges fit 80 by 24, on a wedding cake with a topping in every spot" {
+  set_time_limit(120s)
+  secrets = Puzzle {
+    cake: cake_of("ccc ccc ccc cff fff fff ffn nnn nnn nnn xxx xxx xxx xll lll lll llm mmm mmm"),
+    guests: "c f n x l".words().map(loves => tastes_of(loves)),
+  }
+
+  opening = Party.of(:wedding, secrets, solver.fair_answers(secrets)[0])
+  var game = App.of(opening, random.new(0))
+
+  // This leaves 15 slices in the last piece. Then they pass through each of the others.
+  _ = press(edit game, "w" + ("h".repeat(19) + "j").repeat(4))
+  for keys in "k lllllll lllllll ".repeat(4).words() {
+    screen = screen_after(edit game, keys, (80, 24))
+    check_worksheet(screen, game.party)
+  }
+
+  expect game.party.division.edges == [0, 15, 16, 17, 18, 19]
+  expect press(edit game, "").contains("[-120..135] ")
 }

@@ -57,4 +57,14 @@ fn main() {
   }
 
   play(7, 1, (300, 90), weddings)
+
+  // The worksheet keeps up after 500 servings. The opening cuts are never fair, so none of them
+  // wins.
+  var long_party = List.filled_by(500, at => ("{2 - at % 2}\r", "Serving {at + 1} of {at + 1}"))
+  long_party.push(("w", "Worksheet for serving 500 of 500"))
+  for number in reverse 1..500 {
+    long_party += [("l", "Worksheet for the cake"), ("[", "Worksheet for serving {number} of 500")]
+  }
+
+  play(7, 5, (80, 24), long_party + [("u\r", "Serving 500 of 500")])
 }
