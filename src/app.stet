@@ -155,6 +155,11 @@ pub fn App.act(edit self, pressed: Action?) {
       }
   }
 
+  // Looking is free. Nothing but serving costs a serving or gets a clue.
+  claim if pressed != :serve and (old @party).outcome is none {
+    @party.history == (old @party).history and @party.notebook == (old @party).notebook
+  }
+
   // The help still opens once a party is over.
   claim if is_over { (@notice is not none) == (pressed == :help) }
 

@@ -1,6 +1,6 @@
 // Makes up a cake and its guests' tastes.
 import random { Rng }
-import ./cake { Slice, Topping, spots_per_slice, topping_kinds }
+import ./cake { Slice, Topping, amount, spots_per_slice, topping_kinds }
 import ./deduction
 import ./division { Division }
 import ./occasion { Occasion }
@@ -27,7 +27,7 @@ pub fn bake(occasion: Occasion, edit rng: Rng) -> (Puzzle, Division) {
     menu = rng.sample(Topping.all, occasion.toppings)
     cake = decorate(occasion.slices, menu, edit rng)
     puzzle = Puzzle { cake, guests: invite(occasion, menu, edit rng) }
-    if menu.any(topping => cake.all(slice => slice.amount(topping) == 0)) { continue }
+    if menu.any(topping => amount(cake, topping) == 0) { continue }
 
     answers = solver.fair_answers(puzzle)
     if not occasion.answers <= answers.size <= occasion.answers * max_answer_ratio { continue }
@@ -75,9 +75,14 @@ pub spec fn are_varied(guests: [Tastes]) -> Bool {
     and every guest in guests { guest.feelings.count_of(:loves) == 1 }
 }
 
+spec fn cares_only_for(guest: Tastes, menu: [Topping]) -> Bool {
+  every topping: Topping { menu.has(topping) or guest.feeling(topping) is :ignores }
+}
+
 fn invite(occasion: Occasion, menu: [Topping], edit rng: Rng) -> List<Tastes> {
   proved require menu.all_distinct(topping => topping)
   claim result.size == occasion.guests and are_varied(result)
+  claim every guest in result { cares_only_for(guest, menu) }
 
   feelings = [Feeling.loves]
     + List.filled(occasion.likes, Feeling.likes)
@@ -86,12 +91,14 @@ fn invite(occasion: Occasion, menu: [Topping], edit rng: Rng) -> List<Tastes> {
   var guests = List<Tastes>()
   while guests.size < occasion.guests {
     invariant guests.size <= occasion.guests and are_varied(guests)
+    invariant every invited in guests { cares_only_for(invited, menu) }
 
     // Rivals all keep the menu's first topping as the one that they love.
     var order = copy menu, guest = Tastes {}
     kept = if guests.size < occasion.rivals { 1 } else { 0 }
     rng.shuffle(edit order[kept..])
     for at, feeling in feelings {
+      invariant cares_only_for(guest, menu)
       invariant every i in 0..topping_kinds {
         (guest.feelings[i] == :loves) == (at > 0 and i == Int(order[0]))
       }

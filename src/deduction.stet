@@ -18,20 +18,67 @@ pub fn candidates(cake: [Slice]) -> List<Tastes> {
   claim every guess: Tastes { result.has(guess) == is_candidate(guess, cake) }
 
   var guesses: List<Tastes> = [Tastes {}]
-  for topping in Topping.all {
+  for at, topping in Topping.all {
+    invariant every guess: Tastes { guesses.has(guess) == cares_only_for_first(guess, cake, at) }
+
+    prove every guess: Tastes {
+      cares_only_for_first(guess, cake, at + 1)
+        == if amount(cake, topping) > 0 {
+          cares_only_for_first(guess.with_feeling(topping, :ignores), cake, at)
+        } else {
+          cares_only_for_first(guess, cake, at)
+        }
+    }
+
     if amount(cake, topping) > 0 { guesses = with_each_feeling(guesses, topping) }
   }
 
-  guesses.filter(guess => guess.feelings.count(feeling => feeling == :loves) == 1)
+  guesses.filter(guess => loves_one(guess))
+}
+
+// Whether the guess ignores all but the first `kinds` toppings, and any that aren't on the cake.
+spec fn cares_only_for_first(guess: Tastes, cake: [Slice], kinds: Int) -> Bool {
+  every topping: Topping {
+    (Int(topping) < kinds and amount(cake, topping) > 0) or guess.feeling(topping) is :ignores
+  }
+}
+
+fn loves_one(guess: Tastes) -> Bool {
+  claim result == (guess.feelings.count_of(:loves) == 1)
+
+  guess.feelings.count(feeling => feeling == :loves) == 1
 }
 
 fn with_each_feeling(guesses: [Tastes], topping: Topping) -> List<Tastes> {
-  guesses.flat_map(guess => Feeling.all.map(feeling => guess.with_feeling(topping, feeling)))
+  proved require every guess in guesses { guess.feeling(topping) is :ignores }
+  claim every guess: Tastes {
+    result.has(guess) == guesses.has(guess.with_feeling(topping, :ignores))
+  }
+
+  guesses.flat_map(guess => variations(guess, topping))
+}
+
+fn variations(base: Tastes, topping: Topping) -> List<Tastes> {
+  claim every guess: Tastes {
+    result.has(guess) == (guess.with_feeling(topping, base.feeling(topping)) == base)
+  }
+
+  found = Feeling.all.map(feeling => base.with_feeling(topping, feeling))
+  prove every guess: Tastes {
+    found[Int(guess.feeling(topping))] == base.with_feeling(topping, guess.feeling(topping))
+  }
+
+  found
 }
 
 // Whether no plate is worth more than the owner's, by these tastes.
 pub fn is_best(guess: Tastes, cake: [Slice], division: Division, owner: Size) -> Bool {
   require division.slices() == cake.size, owner < division.guests()
+  claim never panics
+  claim result == every other in 0..division.guests() {
+    guess.stated_worth(plate(cake, division, other))
+      <= guess.stated_worth(plate(cake, division, owner))
+  }
 
   worth = guess.worth(plate(cake, division, owner))
   every other in 0..division.guests() { guess.worth(plate(cake, division, other)) <= worth }

@@ -183,7 +183,28 @@ pub fn Party.known_feeling(self, guest: Size, topping: Topping) -> Feeling? {
 // What follows about the cake as it stands, from all that one guest has said.
 pub fn Party.worksheet_entry(self, guest: Size) -> worksheet.Entry {
   require guest < @division.guests()
+  claim never panics
 
+  // It's never wrong.
+  claim result.ranges.size == @division.guests() and every owner, piece in @division.plates {
+    result.ranges[piece].least
+      <= @puzzle.worth(@division, guest, owner)
+      <= result.ranges[piece].most
+  }
+
+  claim if result.verdict is not :unsure {
+    (result.verdict is :content) == @puzzle.is_content(@division, guest)
+  }
+
+  // It says all that follows from the possible tastes, and no more.
+  claim result.sums_up(@possible[guest], @puzzle.cake, @division, guest)
+
+  // The real tastes are among the possible ones, since all that the guest has said is true.
+  prove every serving in @history {
+    serving.is_explained(@puzzle.guests[guest], @puzzle.cake, guest)
+  }
+
+  prove @possible[guest].has(@puzzle.guests[guest])
   worksheet.work_out(@possible[guest], @puzzle.cake, @division, guest)
 }
 
@@ -323,5 +344,21 @@ pub proof fn secrets_are_kept(one: Party, other: Party) {
 
   claim every guest in 0..one.division.guests() {
     one.worksheet_entry(guest) == other.worksheet_entry(guest)
+  } by {
+    (ours, theirs) = (one.possible[guest], other.possible[guest])
+    prove identical(one.puzzle.cake, other.puzzle.cake) and identical(one.history, other.history)
+    prove identical(one.notebook, other.notebook) and identical(one.division, other.division)
+    prove every guess: Tastes { ours.has(guess) == theirs.has(guess) }
+    prove every guess in ours { theirs.has(guess) }
+    prove every guess in theirs { ours.has(guess) }
+    worksheet.same_tastes_same_entry(
+      one.worksheet_entry(guest),
+      other.worksheet_entry(guest),
+      ours,
+      theirs,
+      one.cake(),
+      one.division,
+      guest,
+    )
   }
 }
