@@ -26,13 +26,11 @@ None.
   otherwise what matters most. Not caring for a topping can explain being content, but never envy.
 - Enter counts as a serving unless the cuts and plates are those of the latest one. Either way, it
   brings the latest into view and shows the remarks. No other move opens or shuts the worksheet but w.
-- A guest's possible tastes are all the ways of giving each topping on this cake +5, +2, 0 or -3 in
-  which exactly one is loved, the notebook is right, and at every serving the guest would have been
-  content or envious as they said, with any plate that they asked for among those worth most.
-  Nothing else narrows them, and what follows from them doesn't go in the notebook.
-- The worksheet has each piece's least and most worth over those tastes. Its verdict is "content" or
-  "envious" if that holds for all of them, and otherwise "unsure". It never looks like a remark, and
-  all "content" doesn't win until I serve.
+- Only what README.md lists narrows a guest's possible tastes: not the rest of a clue, what went
+  unsaid, the other guests or the kind of party. What follows from them doesn't go in the notebook.
+- The worksheet shows one number where a piece's least and most are equal. Its verdict never looks
+  like a remark, and all "content" doesn't win until I serve.
+- After I change a serving's cuts or plates, the heading says which serving the remarks came from.
 - [ and ] lay out the serving before or after the one in view, with its remarks and faces, and u the
   latest. Past either end they do nothing, even to my changes. The chosen piece, the notebook and the
   possible tastes stay as they are.

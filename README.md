@@ -56,9 +56,17 @@ Clues and secrets:
   test could catch a secret that was put in a new public field, or the code that reads the keys
   peeking by playing a copy of the game.
 
+The worksheet:
+- Each true worth lies within its range, and a guest marked "content" or "envious" is so when served.
+- The possible tastes are exactly those described above. Each range runs from the least to the most
+  that they give, and the verdict is "unsure" only if they disagree.
+- It's the same for any two parties with the same cake, cuts, plates and remarks, whatever their secrets.
+
 Keys:
-- Sliding, choosing, handing over, undoing and serving do what the table says, and nothing else to
-  the party. Serving the same plates twice running counts once.
+- Sliding, choosing, handing over, looking back, undoing and serving do what the table says, and
+  nothing else to the party. Serving the same plates twice running counts once.
+- Nothing but serving costs a serving or gets a clue, and earlier servings stay as they were.
+- In play, only w opens the worksheet, and only w and serving shut it. Each party opens with it shut.
 - From any position in play, the arrows, the digits and Enter can make any fair answer and win with it.
 - Giving up needs a yes, lays out a fair answer and earns no stars. Only a win leads to the next
   party, and it earns three stars within par, two within twice par, and otherwise one.
@@ -66,12 +74,12 @@ Keys:
 Cakes:
 - A party opens with nearly equal pieces, handed out in order. Those cuts are never fair, whoever
   gets which piece.
-- Each guest loves exactly one topping, and no two have all the same tastes.
+- Each guest loves exactly one of the cake's toppings, and no two have all the same tastes.
 
 The proofs start at a key that has been read, and stop at what's handed to the drawing code. They're
-about calls that return. Choosing, sliding, handing over, undoing, serving and giving up are proved
-not to panic. That baking, starting the next party and drawing don't is only
-tested.
+about calls that return. Choosing, sliding, handing over, looking back, undoing, serving, giving up and
+working out the worksheet are proved not to panic. That baking, starting the next party and drawing
+don't is only tested.
 
 ## What's checked at run time
 
@@ -86,7 +94,9 @@ that baking finishes.
   dishes, the knife, the faces, the remarks, the notebook and the final worths against the cake.
   No cell or color changes when a secret taste does, and on a terminal with 16 colors nothing has
   the hue of its background. Colors aren't otherwise checked.
-- Reading the keys, with or without Shift, Ctrl or Alt, what the letters, Tab and Space stand for,
-  quitting, small windows and the command line.
+- How the worksheet and earlier servings are drawn. Tests compare the worksheet on the screen with a
+  slow model's, including the widest ranges at 80 by 24, and run the built game through 500 servings.
+- Reading the keys, with or without Shift, Ctrl or Alt, what the letters, [, ], Tab and Space stand
+  for, quitting, small windows and the command line.
 - That a cake has its party's toppings, likes and hates.
 - A simulated player who knows only the notebook wins every kind of party, within par on average.
