@@ -21,15 +21,6 @@ pub fn candidates(cake: [Slice]) -> List<Tastes> {
   for at, topping in Topping.all {
     invariant every guess: Tastes { guesses.has(guess) == cares_only_for_first(guess, cake, at) }
 
-    prove every guess: Tastes {
-      cares_only_for_first(guess, cake, at + 1)
-        == if amount(cake, topping) > 0 {
-          cares_only_for_first(guess.with_feeling(topping, :ignores), cake, at)
-        } else {
-          cares_only_for_first(guess, cake, at)
-        }
-    }
-
     if amount(cake, topping) > 0 { guesses = with_each_feeling(guesses, topping) }
   }
 
@@ -63,12 +54,7 @@ fn variations(base: Tastes, topping: Topping) -> List<Tastes> {
     result.has(guess) == (guess.with_feeling(topping, base.feeling(topping)) == base)
   }
 
-  found = Feeling.all.map(feeling => base.with_feeling(topping, feeling))
-  prove every guess: Tastes {
-    found[Int(guess.feeling(topping))] == base.with_feeling(topping, guess.feeling(topping))
-  }
-
-  found
+  Feeling.all.map(feeling => base.with_feeling(topping, feeling))
 }
 
 // Whether no plate is worth more than the owner's, by these tastes.

@@ -346,11 +346,7 @@ pub proof fn secrets_are_kept(one: Party, other: Party) {
     one.worksheet_entry(guest) == other.worksheet_entry(guest)
   } by {
     (ours, theirs) = (one.possible[guest], other.possible[guest])
-    prove identical(one.puzzle.cake, other.puzzle.cake) and identical(one.history, other.history)
-    prove identical(one.notebook, other.notebook) and identical(one.division, other.division)
     prove every guess: Tastes { ours.has(guess) == theirs.has(guess) }
-    prove every guess in ours { theirs.has(guess) }
-    prove every guess in theirs { ours.has(guess) }
     worksheet.same_tastes_same_entry(
       one.worksheet_entry(guest),
       other.worksheet_entry(guest),

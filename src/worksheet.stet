@@ -78,7 +78,4 @@ pub proof fn same_tastes_same_entry(
   require one.sums_up(ours, cake, division, guest), other.sums_up(theirs, cake, division, guest)
   require every guess in ours { theirs.has(guess) }, every guess in theirs { ours.has(guess) }
   claim one == other
-
-  prove every piece, range in one.ranges { range == other.ranges[piece] }
-  prove one.verdict == other.verdict
 }
