@@ -1,10 +1,11 @@
 # Notes
 
 ## Open questions
-None.
+- Should `--smallest` keep a seed's cakes? It can't always: nearly half of the usual wedding cakes have
+  no fair answer with 3 slices in each piece. Rule 1 comes first, so those are passed over.
 
 ## Rules that must always hold
-1. Every cake has a fair answer, and I can reach it with the keys.
+1. Every cake has a fair answer, and I can reach it with the keys, whatever `--smallest` is.
 2. Any fair serving wins, and no other does.
 3. A guest is envious exactly when another piece is worth more to them. A tie isn't envy.
 4. Nobody's tastes change during a party, and nor does the cake.
@@ -15,9 +16,15 @@ None.
    or "envious" is so when I serve.
 9. The worksheet tells me nothing that I couldn't have worked out from what I've seen and heard.
 10. Looking at the worksheet or at an earlier serving never costs a serving, and never gets a new clue.
+11. No piece ever has fewer slices than `--smallest` asks for, even in the answer shown on giving up.
+12. `--smallest 1` is the same as no option, and both give each seed the game that it had before.
 
 ## Other rules
-- Cuts fall only between slices, and a cut stops one slice short of its neighbor.
+- Cuts fall only between slices, and a cut stops `--smallest` slices short of its neighbor or the end.
+  A slide that's stopped pushes no other cut, and isn't a change to the cuts.
+- With `--smallest` 2 or 3, a cake is chosen as usual, counting all of its fair answers, and is then
+  passed over if each of them has too small a piece. It may have just one that I can make.
+- "Min 2" or "Min 3" is on the top line, before the servings. There's no "Min 1".
 - The knife is in the cut on the chosen piece's right, or on its left for the last piece.
 - A party opens with nearly equal pieces, and those cuts are never fair, whoever gets which.
 - Each guest loves exactly one topping, and no two guests have all the same tastes.
