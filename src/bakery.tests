@@ -1,3 +1,5 @@
+import codec
+import sha256
 import ./samples { model_envious }
 
 test "every cake suits its occasion, and has a fair answer that needs the knife" {
@@ -38,4 +40,24 @@ test "guests feel about the cake's own toppings as the occasion says, and rivals
   expect on_cake.any(topping => {
     puzzle.guests.count(guest => guest.feeling(topping) is :loves) >= occasion.rivals
   })
+}
+
+// Stands for the first few cakes of several seeds, with their tastes and answers.
+fn fingerprint(occasion: Occasion) -> Text {
+  var baked = ""
+  for seed in 0..3 {
+    var rng = random.new(seed)
+    for _ in 0..3 {
+      (puzzle, answer) = bake(occasion, edit rng)
+      baked.add("{puzzle} {answer.edges} {answer.plates}\n")
+    }
+  }
+
+  codec.hex(sha256.sha256(baked)[..4])
+}
+
+test "each seed bakes the cakes that it did before there was a --smallest" {
+  set_time_limit(120s)
+  expect Occasion.all.map(occasion => fingerprint(occasion))
+    == ["8d67710a", "1d54d5c5", "3c4b53d8", "e0b04f70", "751b73cc", "0b046c4e", "4879e7b4"]
 }
