@@ -2,7 +2,7 @@
 import random { Rng }
 import ./cake { Slice, Topping, amount, spots_per_slice, topping_kinds }
 import ./deduction
-import ./division { Division }
+import ./division { Division, Smallest }
 import ./occasion { Occasion }
 import ./puzzle { Puzzle }
 import ./solver
@@ -11,10 +11,10 @@ import ./tastes { Feeling, Tastes }
 // A cake with more than this many times its occasion's `answers` is too easy.
 const max_answer_ratio = 3
 
-// Returns a puzzle and one of its fair answers. With cuts only between slices, many cakes have no
-// fair answer at all, so this bakes until it gets one that suits the occasion.
-pub fn bake(occasion: Occasion, edit rng: Rng) -> (Puzzle, Division) {
-  claim result.0.is_envy_free(result.1)
+// Returns a puzzle and a fair answer with no slivers. With cuts only between slices, many cakes
+// have no fair answer at all, so this bakes until it gets one that suits the occasion.
+pub fn bake(occasion: Occasion, smallest: Smallest, edit rng: Rng) -> (Puzzle, Division) {
+  claim result.0.is_envy_free(result.1) and result.1.has_no_slivers(smallest)
   claim result.0.guests.size == occasion.guests and result.0.cake.size == occasion.slices
   claim are_varied(result.0.guests)
   claim every guest in result.0.guests { deduction.is_candidate(guest, result.0.cake) }
@@ -33,7 +33,9 @@ pub fn bake(occasion: Occasion, edit rng: Rng) -> (Puzzle, Division) {
     if not occasion.answers <= answers.size <= occasion.answers * max_answer_ratio { continue }
     if answers.any(answer => answer.edges == opening.edges) { continue }
 
-    answer = rng.choice(answers) else panic("every occasion asks for an answer")
+    // The count above includes answers with slivers, since there may be too few cuts without them.
+    allowed = answers.filter(answer => answer.has_no_slivers(smallest))
+    answer = rng.choice(allowed) else continue
     if not puzzle.is_fair(answer) { panic("the solver's answer isn't fair") }
     return (puzzle, answer)
   }

@@ -1,17 +1,33 @@
 import codec
 import sha256
-import ./samples { model_envious }
+import ./samples { model_envious, sizes }
 
 test "every cake suits its occasion, and has a fair answer that needs the knife" {
-  occasion = each(Occasion.all)
+  (occasion, smallest) = (each(Occasion.all), each(1..=3))
   var rng = random.new(each(0..5))
-  (puzzle, answer) = bake(occasion, edit rng)
+  (puzzle, answer) = bake(occasion, smallest, edit rng)
 
   expect puzzle.cake.size == occasion.slices and puzzle.guests.size == occasion.guests
   expect Topping.all.count(topping => cake.amount(puzzle.cake, topping) > 0) == occasion.toppings
   expect puzzle.guests.all(guest => guest.feelings.count(feeling => feeling is :loves) == 1)
   expect puzzle.fits(answer) and not model_envious(puzzle, answer).has(true)
+  expect sizes(answer).all(size => size >= smallest)
   expect model_envious(puzzle, Division.even(occasion.slices, occasion.guests)).has(true)
+}
+
+test "a seed's first cake is passed over just when all its fair answers have a sliver" {
+  set_time_limit(120s)
+  (occasion, smallest) = (each(Occasion.lunch, :wedding), each(2..=3))
+  var passed_over = 0
+  for seed in 0..12 {
+    var plain = random.new(seed), strict = random.new(seed)
+    (usual, _) = bake(occasion, 1, edit plain)
+    can_win = solver.fair_answers(usual).any(answer => sizes(answer).all(size => size >= smallest))
+    expect (bake(occasion, smallest, edit strict).0 == usual) == can_win
+    if not can_win { passed_over += 1 }
+  }
+
+  expect smallest == 2 or passed_over > 0
 }
 
 test "later parties never have fewer guests, slices or toppings" {
@@ -25,7 +41,7 @@ test "later parties never have fewer guests, slices or toppings" {
 test "guests feel about the cake's own toppings as the occasion says, and rivals share a love" {
   occasion = each(Occasion.all)
   var rng = random.new(each(5..8))
-  (puzzle, _) = bake(occasion, edit rng)
+  (puzzle, _) = bake(occasion, 1, edit rng)
 
   on_cake = Topping.all.filter(topping => cake.amount(puzzle.cake, topping) > 0)
   for guest in puzzle.guests {
@@ -48,7 +64,7 @@ fn fingerprint(occasion: Occasion) -> Text {
   for seed in 0..3 {
     var rng = random.new(seed)
     for _ in 0..3 {
-      (puzzle, answer) = bake(occasion, edit rng)
+      (puzzle, answer) = bake(occasion, 1, edit rng)
       baked.add("{puzzle} {answer.edges} {answer.plates}\n")
     }
   }

@@ -5,6 +5,9 @@ pub table Direction | step: Int {
   right             | 1
 }
 
+// The fewest slices that a piece may have. A piece with fewer is a sliver.
+pub type Smallest = Int where 1 <= it <= 3, "has to be 1, 2 or 3"
+
 pub type Division {
   // Piece i runs from edge i up to edge i + 1. The outer edges are the cake's ends, and the rest
   // are cuts.
@@ -59,6 +62,10 @@ pub fn Division.even(slices: Size, guests: Size) -> Division {
 pub fn Division.guests(self) -> Size { @plates.size }
 
 pub fn Division.slices(self) -> Size { @edges[@plates.size] }
+
+pub fn Division.has_no_slivers(self, smallest: Smallest) -> Bool {
+  every piece in 0..@guests() { @edges[piece + 1] - @edges[piece] >= smallest }
+}
 
 pub fn Division.holder(self, piece: Size) -> Size {
   require piece < @guests()

@@ -135,7 +135,7 @@ pub spec fn Party.is_fresh(self) -> Bool {
 pub fn Party.new(occasion: Occasion, edit rng: Rng) -> Party {
   claim result.occasion == occasion and result.is_fresh()
 
-  (puzzle, answer) = bakery.bake(occasion, edit rng)
+  (puzzle, answer) = bakery.bake(occasion, 1, edit rng)
   Party.of(occasion, puzzle, answer)
 }
 

@@ -52,6 +52,14 @@ pub fn divided(edges: [Size], plates: [Size]) -> Division {
   Division.of(edges, plates) else panic("that isn't a division")
 }
 
+// The slices in each piece, from left to right.
+pub fn sizes(division: Division) -> List<Int> {
+  List.filled_by(
+    division.edges.size - 1,
+    piece => division.edges[piece + 1] - division.edges[piece],
+  )
+}
+
 // One guest loves cherries, another wants frosting, and Grandpa can't stand nuts.
 pub fn family() -> Puzzle {
   Puzzle {
