@@ -1,6 +1,6 @@
 // The state of the game, and what the player can do to it. It knows nothing about the screen.
 import random { Rng }
-import ./division { Direction }
+import ./division { Direction, Smallest }
 import ./occasion { Occasion }
 import ./party { Party }
 
@@ -32,6 +32,8 @@ pub type App {
 }
   claim @selected < @party.division.guests()
   claim if @notice == :give_up_question { @party.outcome is none }
+  // The smallest piece lasts for the whole game.
+  claim every method { @party.smallest == (old @party).smallest }
   // A party in play is never replaced, and no serving is forgotten.
   claim every method {
     if (old @party).outcome is none {
@@ -43,12 +45,12 @@ pub type App {
     if (old @party).outcome is not none { identical(@party, old @party) or @party.is_fresh() }
   }
 
-pub fn App.new(seed: u64, first: Occasion) -> App {
+pub fn App.new(seed: u64, first: Occasion, smallest: Smallest = 1) -> App {
   claim result.party.is_fresh() and result.party.occasion == first and result.earlier_stars == 0
-  claim not result.shows_worksheet
+  claim result.party.smallest == smallest and not result.shows_worksheet
 
   var rng = random.new(seed)
-  opening = Party.new(first, edit rng)
+  opening = Party.new(first, smallest, edit rng)
   App.of(opening, rng)
 }
 
@@ -79,7 +81,7 @@ fn App.start_next_party(edit self) {
   proved require @party.outcome is not none
 
   @earlier_stars = @total_stars()
-  @party = Party.new(@next_occasion(), edit @rng)
+  @party = Party.new(@next_occasion(), @party.smallest, edit @rng)
   @selected = 0
   @shows_worksheet = false
 }
@@ -120,6 +122,7 @@ spec fn App.has_played(self, before: App, action: Action) -> Bool {
         was.division,
         if selected == last { last } else { selected + 1 },
         direction,
+        was.smallest,
       )
     :hand(guest) if guest <= last =>
       now.is_only_rearranged(was) and now.division.is_handed(was.division, before.selected, guest)

@@ -6,10 +6,21 @@ test "an even division uses the whole cake" {
 
 test "a cut stops a slice short of the end and of its neighbor" {
   var division = Division.even(9, 3)
-  for _ in 0..9 { division.slide(1, :left) }
+  for _ in 0..9 { division.slide(1, :left, 1) }
   expect division.edges == [0, 1, 6, 9]
-  for _ in 0..9 { division.slide(1, :right) }
+  for _ in 0..9 { division.slide(1, :right, 1) }
   expect division.edges == [0, 5, 6, 9]
+}
+
+test "a cut stops short of leaving a sliver, and doesn't push its neighbor" {
+  smallest = each(2, 3)
+  var division = Division.even(12, 3)
+  for _ in 0..12 { division.slide(1, :left, smallest) }
+  expect division.edges == [0, smallest, 8, 12]
+  for _ in 0..12 { division.slide(1, :right, smallest) }
+  expect division.edges == [0, 8 - smallest, 8, 12]
+  for _ in 0..12 { division.slide(2, :right, smallest) }
+  expect division.edges == [0, 8 - smallest, 12 - smallest, 12]
 }
 
 test "handing over a piece swaps two plates" {

@@ -4,7 +4,7 @@ import random { Rng }
 import ./bakery
 import ./cake { Slice, Topping }
 import ./deduction
-import ./division { Direction, Division }
+import ./division { Direction, Division, Smallest }
 import ./occasion { Occasion }
 import ./puzzle { Puzzle }
 import ./remark { Notes, Remark }
@@ -17,6 +17,7 @@ pub data Serving { division: Division, remarks: List<Remark> }
 
 pub type Party {
   pub readonly occasion: Occasion,
+  pub readonly smallest: Smallest,
   puzzle: Puzzle,
   answer: Division,
   // The cake as it stands, which the next serving will use.
@@ -34,6 +35,9 @@ pub type Party {
   // There's always a fair answer, and the player is cutting the same cake for the same guests.
   claim @puzzle.is_envy_free(@answer) and @puzzle.fits(@division)
   claim @puzzle.guests.size == @occasion.guests
+  // No piece is ever too small, and the fair answer doesn't need one that is.
+  claim @division.has_no_slivers(@smallest) and @answer.has_no_slivers(@smallest)
+  claim every serving in @history { serving.division.has_no_slivers(@smallest) }
   claim @in_view <= @history.size and (@in_view == 0) == @history.is_empty()
   // A party never ends with anyone envious.
   claim if @outcome is not none { @puzzle.is_envy_free(@division) }
@@ -52,9 +56,9 @@ pub type Party {
       guesses.has(guess) == is_possible(guess, @puzzle.cake, guest, @notebook[guest], @history)
     }
   }
-  // The cake and the tastes never change.
+  // The cake, the tastes and the smallest piece never change.
   claim every method {
-    identical(@puzzle, old @puzzle) and @occasion == old @occasion
+    identical(@puzzle, old @puzzle) and @occasion == old @occasion and @smallest == old @smallest
   }
   // A taste is in the notebook once a clue has named it, and no sooner.
   claim every guest, notes in @notebook {
@@ -132,22 +136,28 @@ pub spec fn Party.is_fresh(self) -> Bool {
     }
 }
 
-pub fn Party.new(occasion: Occasion, edit rng: Rng) -> Party {
-  claim result.occasion == occasion and result.is_fresh()
+pub fn Party.new(occasion: Occasion, smallest: Smallest, edit rng: Rng) -> Party {
+  claim result.occasion == occasion and result.smallest == smallest and result.is_fresh()
 
-  (puzzle, answer) = bakery.bake(occasion, 1, edit rng)
-  Party.of(occasion, puzzle, answer)
+  (puzzle, answer) = bakery.bake(occasion, smallest, edit rng)
+  Party.of(occasion, smallest, puzzle, answer)
 }
 
 // Starts a party with a cake that's already baked.
-pub fn Party.of(occasion: Occasion, take puzzle: Puzzle, take answer: Division) -> Party {
+pub fn Party.of(
+  occasion: Occasion,
+  smallest: Smallest,
+  take puzzle: Puzzle,
+  take answer: Division,
+) -> Party {
   proved require puzzle.is_envy_free(answer) and puzzle.guests.size == occasion.guests
+  proved require answer.has_no_slivers(smallest) and puzzle.cake.size >= smallest * occasion.guests
   proved require every eater in puzzle.guests { deduction.is_candidate(eater, puzzle.cake) }
 
   division = Division.even(puzzle.cake.size, puzzle.guests.size)
   notebook = List.filled(puzzle.guests.size, Notes {})
   possible = List.filled(puzzle.guests.size, deduction.candidates(puzzle.cake))
-  Party { occasion, puzzle, answer, division, notebook, possible }
+  Party { occasion, smallest, puzzle, answer, division, notebook, possible }
 }
 
 pub fn Party.cake(self) -> [Slice] { @puzzle.cake }
@@ -225,9 +235,9 @@ pub fn Party.is_as_viewed(self) -> Bool {
   @serving_in_view()?.division == @division
 }
 
-// Whether the cake and the tastes are the same.
+// Whether the cake, the tastes and the smallest piece are the same.
 pub spec fn Party.has_puzzle_of(self, other: Party) -> Bool {
-  identical(@puzzle, other.puzzle) and @occasion == other.occasion
+  identical(@puzzle, other.puzzle) and @occasion == other.occasion and @smallest == other.smallest
 }
 
 // Whether nothing has changed since `before` but the cuts, the plates and the serving in view.
@@ -244,10 +254,11 @@ pub spec fn Party.would_be_fair(self, division: Division) -> Bool { @puzzle.is_e
 pub fn Party.slide(edit self, cut: Size, direction: Direction) {
   require @outcome is none, 1 <= cut < @division.guests()
   claim never panics
-  claim @is_only_rearranged(old self) and @division.is_slid(old @division, cut, direction)
+  claim @is_only_rearranged(old self)
+    and @division.is_slid(old @division, cut, direction, @smallest)
   claim @in_view == old @in_view
 
-  @division.slide(cut, direction)
+  @division.slide(cut, direction, @smallest)
 }
 
 pub fn Party.hand(edit self, piece: Size, guest: Size) {
@@ -321,6 +332,7 @@ pub spec fn Party.differs_only_in_secrets(self, other: Party) -> Bool {
   @outcome is none
     and other.outcome is none
     and @occasion == other.occasion
+    and @smallest == other.smallest
     and @puzzle.cake == other.puzzle.cake
     and @division == other.division
     and @notebook == other.notebook

@@ -13,7 +13,7 @@ fn family() -> Puzzle {
 // It starts with Grandpa holding the nuts.
 fn family_party() -> Party {
   Party {
-    ..Party.of(:lunch, family(), divided([0, 2, 4, 6], [0, 1, 2])),
+    ..Party.of(:lunch, 1, family(), divided([0, 2, 4, 6], [0, 1, 2])),
     division: divided([0, 2, 4, 6], [0, 2, 1]),
   }
 }
@@ -73,10 +73,11 @@ test "giving up shows a fair answer, and isn't a win" {
 
 test "guests are envious just when the model says" (
   occasion: Occasion,
+  smallest: Smallest,
   seed: u8,
   moves: List<Move>,
 ) {
-  var rng = random.new(seed), party = Party.new(occasion, edit rng)
+  var rng = random.new(seed), party = Party.new(occasion, smallest, edit rng)
   baked = party.puzzle
   expect party.notebook.all(notes => notes == Notes {})
   for move in moves + [:serve] {

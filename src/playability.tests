@@ -1,6 +1,6 @@
 // Plays whole parties from nothing but what a player can see, to check that the clues are enough.
 import random { Rng }
-import ./division { Division }
+import ./division { Division, Smallest }
 import ./occasion { Occasion }
 import ./party { Party }
 import ./puzzle { Puzzle }
@@ -18,7 +18,8 @@ fn guess(current: Party, edit rng: Rng) -> Division? {
     guest
   })
 
-  rng.choice(solver.fair_answers(Puzzle { cake: current.cake(), guests }))
+  answers = solver.fair_answers(Puzzle { cake: current.cake(), guests })
+  rng.choice(answers.filter(answer => answer.has_no_slivers(current.smallest)))
 }
 
 fn arrange(edit current: Party, target: Division) {
@@ -31,8 +32,8 @@ fn arrange(edit current: Party, target: Division) {
   }
 }
 
-fn servings_to_win(occasion: Occasion, seed: Int) -> Int {
-  var rng = random.new(seed), current = Party.new(occasion, edit rng)
+fn servings_to_win(occasion: Occasion, smallest: Smallest, seed: Int) -> Int {
+  var rng = random.new(seed), current = Party.new(occasion, smallest, edit rng)
   while current.outcome is none {
     arrange(edit current, guess(current, edit rng) else continue)
     current.serve()
@@ -43,7 +44,7 @@ fn servings_to_win(occasion: Occasion, seed: Int) -> Int {
 
 test "a player who follows the notebook wins every party, and makes par on average" {
   set_time_limit(120s)
-  occasion = each(Occasion.all)
-  servings = List.filled_by(8, seed => servings_to_win(occasion, seed))
+  (occasion, smallest) = (each(Occasion.all), each(1..=3))
+  servings = List.filled_by(8, seed => servings_to_win(occasion, smallest, seed))
   expect servings.sum() <= occasion.par * servings.size
 }

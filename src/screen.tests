@@ -336,7 +336,7 @@ test "the widest ranges fit 80 by 24, on a wedding cake with a topping in every 
     guests: "c f n x l".words().map(loves => tastes_of(loves)),
   }
 
-  opening = Party.of(:wedding, secrets, solver.fair_answers(secrets)[0])
+  opening = Party.of(:wedding, 1, secrets, solver.fair_answers(secrets)[0])
   var game = App.of(opening, random.new(0))
 
   // This leaves 15 slices in the last piece. Then they pass through each of the others.

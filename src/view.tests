@@ -1,10 +1,11 @@
 // A Session runs the view with no terminal.
 import random
 import ./cake
+import ./division { Smallest }
 import ./family
 import ./occasion { Occasion }
 import ./player { frame_after, peek, press }
-import ./samples { model_worth }
+import ./samples { model_worth, sizes }
 import ./solver
 import ./speech
 import ./tastes { Feeling }
@@ -23,6 +24,67 @@ test "the arrows choose a piece and slide its cut, and a digit hands it over" {
   _ = press(edit game, "{up}{up}{left}4")
   expect game.selected == 2
   expect game.party.division.edges == [0, 3, 9, 12] and game.party.division.plates == [0, 2, 1]
+}
+
+// Types the keys, and returns the slices in each piece.
+fn sizes_after(edit game: App, keys: Str) -> List<Int> {
+  _ = press(edit game, keys)
+  sizes(game.party.division)
+}
+
+test "no slide leaves a piece with fewer than 2 slices, if that's the smallest" {
+  var game = App.new(11, :lunch, smallest: 2)
+  expect sizes_after(edit game, "") == [4, 4, 4]
+  expect sizes_after(edit game, left.repeat(3)) == [2, 6, 4]
+  expect sizes_after(edit game, right.repeat(5)) == [6, 2, 4]
+  expect sizes_after(edit game, "{down}{left}") == [6, 2, 4]
+  expect sizes_after(edit game, right.repeat(3)) == [6, 4, 2]
+}
+
+test "the wedding's cuts can still move when the smallest piece is 3" {
+  var game = App.new(1, :wedding, smallest: 3)
+  expect sizes_after(edit game, "") == [3, 4, 4, 4, 4]
+  expect sizes_after(edit game, left) == [3, 4, 4, 4, 4]
+  expect sizes_after(edit game, "{right}{right}") == [4, 3, 4, 4, 4]
+  expect sizes_after(edit game, "{up}{right}{right}") == [4, 3, 4, 5, 3]
+}
+
+test "a slide that's stopped isn't a change" {
+  var game = App.new(1, :wedding, smallest: 3)
+  served = press(edit game, "\r")
+  expect press(edit game, left) == served and served.contains("Serving 1 of 1. The guests say:")
+  expect press(edit game, "\r").contains("Servings 1 ")
+}
+
+test "the smallest piece lasts through a new cake" {
+  var game = App.new(21, :tea, smallest: 3)
+  expect sizes_after(edit game, "gyn") == [5, 5]
+  expect sizes_after(edit game, left.repeat(4)) == [3, 7]
+}
+
+test "every party can be won without slivers, and giving up doesn't show one" {
+  set_time_limit(120s)
+  smallest = each(2, 3)
+  var game = App.new(u64(each(0..4)), :tea, smallest)
+  for occasion in Occasion.all {
+    expect sizes_after(edit game, "gy").all(size => size >= smallest)
+    expect game.party.revealed() is some(secrets) and secrets.is_fair(game.party.division)
+    expect sizes_after(edit game, "n" + left.repeat(9))[0] == smallest
+
+    arrange(edit game, allowed_answers(game)[0])
+    expect game.party.occasion == occasion and press(edit game, "\r").contains("No envy")
+    _ = press(edit game, "n")
+  }
+}
+
+test "with a smallest piece of 1, a single slice can still win" {
+  var game = App.new(11, :lunch), explicit = App.new(11, :lunch, smallest: 1)
+  for key in ["", "3", left, left, left, down, left, left, "\r"] {
+    expect frame_after(edit game, key).runs() == frame_after(edit explicit, key).runs()
+  }
+
+  expect sizes(game.party.division) == [1, 5, 6]
+  expect press(edit game, "").contains("No envy, in 1 serving!")
 }
 
 test "each key in the README makes its move" {
@@ -59,11 +121,17 @@ test "each key in the README makes its move" {
   expect typed.selected == acted.selected and typed.party.division == acted.party.division
 }
 
+// The fair answers that have no slivers.
+fn allowed_answers(game: App) -> List<Division> {
+  solver.fair_answers(peek(game))
+    .filter(answer => sizes(answer).all(size => size >= game.party.smallest))
+}
+
 // Its proof only covers the calls that return.
 test "the keys that are proved to win do so without a panic" {
-  var game = App.new(4, each(Occasion.all))
+  var game = App.new(4, each(Occasion.all), each(1..=3))
   _ = press(edit game, each("", "llljlll2k?", "\rkhhhhg"))
-  key_in_and_win(edit game, solver.fair_answers(peek(game))[0])
+  key_in_and_win(edit game, allowed_answers(game)[0])
   expect game.party.outcome == :won
 }
 
@@ -351,16 +419,18 @@ type Choices = List<u8> where it.size <= 50
 
 test "no keys break the screen, at any size" (
   occasion: Occasion,
+  smallest: Smallest,
   choices: Choices,
   size: (Columns, Rows),
 ) {
   set_time_limit(120s)
   keys = "h hhhhh l lllll j k 1 2 3 4 5 \r [ ] w u n g gy ?".split(' ').list()
-  var game = App.new(u64(choices.size), occasion)
+  var game = App.new(u64(choices.size), occasion, smallest)
   for choice in choices {
     screen = press(edit game, keys[choice % keys.size], (size.0, size.1))
     expect screen.contains("Servings") or screen.contains("HOW TO PLAY")
     expect game.selected < game.party.occasion.guests
+    expect sizes(game.party.division).all(slices => slices >= smallest)
   }
 }
 
@@ -397,7 +467,7 @@ fn twins(game: App) -> List<App> {
       var twin = copy secrets
       twin.guests[guest] = altered(eater, game.party.menu(), at)
       answer = solver.fair_answers(twin).last() else continue
-      games.push(App.of(Party.of(game.party.occasion, twin, answer), random.new(0)))
+      games.push(App.of(Party.of(game.party.occasion, 1, twin, answer), random.new(0)))
     }
   }
 

@@ -1,10 +1,11 @@
-// Proves that the keys can make any fair answer and win with it, by typing them. The game never
-// calls these.
+// Proves that the keys can make any fair answer that has no slivers and win with it, by typing
+// them. The game never calls these.
 part of view
 
 // It starts from any party in play, whatever has been done to it so far.
 pub fn key_in_and_win(edit game: App, target: Division) {
   proved require game.party.outcome is none and game.party.would_be_fair(target)
+  proved require target.has_no_slivers(game.party.smallest)
   claim game.party.outcome == :won and game.party.division == target
   claim game.party.has_puzzle_of(old game.party)
 
@@ -19,19 +20,25 @@ spec fn is_still_cutting(game: App, start: App) -> Bool {
   game.notice is none and game.party.outcome is none and game.party.is_only_rearranged(start.party)
 }
 
-// Leaves one slice in each piece but the last, so that no cut is in another's way.
+// Leaves the fewest slices in each piece but the last, so that no cut is in another's way.
 fn push_cuts_left(edit game: App) {
   proved require is_still_cutting(game, game)
   claim is_still_cutting(game, old game)
-  claim every cut in 0..game.party.division.guests() { game.party.division.edges[cut] == cut }
+  claim every cut in 0..game.party.division.guests() {
+    game.party.division.edges[cut] == cut * game.party.smallest
+  }
 
-  for cut in 1..game.party.division.guests() { move_cut(edit game, cut, cut) }
+  for cut in 1..game.party.division.guests() { move_cut(edit game, cut, cut * game.party.smallest) }
 }
 
 // Works from the right, so that each cut has room.
 fn place_cuts(edit game: App, target: Division) {
   proved require is_still_cutting(game, game) and game.party.would_be_fair(target)
-  proved require every cut in 0..target.guests() { game.party.division.edges[cut] == cut }
+  proved require target.has_no_slivers(game.party.smallest)
+  proved require every cut in 0..target.guests() {
+    game.party.division.edges[cut] == cut * game.party.smallest
+  }
+
   claim is_still_cutting(game, old game) and game.party.division.edges == target.edges
 
   for cut in reverse 1..target.guests() {
@@ -39,7 +46,7 @@ fn place_cuts(edit game: App, target: Division) {
 
     // The cuts on the right are in place, and the rest are still out of the way.
     invariant every edge, at in game.party.division.edges {
-      at == if edge < cut { edge } else { target.edges[edge] }
+      at == if edge < cut { edge * game.party.smallest } else { target.edges[edge] }
     }
 
     move_cut(edit game, cut, target.edges[cut])
@@ -64,7 +71,8 @@ fn hand_out(edit game: App, target: Division) {
 fn move_cut(edit game: App, cut: Size, to: Size) {
   spec before = old game.party.division
   proved require is_still_cutting(game, game) and 1 <= cut < game.party.division.guests()
-  proved require game.party.division.edges[cut - 1] < to < game.party.division.edges[cut + 1]
+  proved require to - game.party.division.edges[cut - 1] >= game.party.smallest
+  proved require game.party.division.edges[cut + 1] - to >= game.party.smallest
   claim is_still_cutting(game, old game)
   claim game.party.division.edges == before.edges.with_item_at(cut, to)
 
