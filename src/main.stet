@@ -1,4 +1,4 @@
-// cake [--party N] [--seed N]
+// cake [--party N] [--seed N] [--smallest N]
 //
 // Runs the game on the terminal until the player quits.
 import cli
@@ -7,6 +7,7 @@ import screen_io { ScreenIo }
 import terminal
 import extra/term_ui as ui
 import ./app { App }
+import ./division { Smallest }
 import ./occasion { Occasion }
 import ./view
 
@@ -16,6 +17,7 @@ type PartyNumber = Int where 1 <= it <= Occasion.all.size, "has to be from 1 to 
 data Options {
   party: PartyNumber = 1,  // start at this party, from 1 to 7
   seed: u64?,              // bake the same cakes as another game with this seed
+  smallest: Smallest = 1,  // the fewest slices that a piece may have, from 1 to 3
 }
 
 Options is cli.Cli {}
@@ -39,7 +41,7 @@ fn run_on_screen(edit app: App) -> ui.Ending {
 fn main() -> u8 {
   options = cli.read<Options>("cake") catch e { return cli.report(e) }
   seed = options.seed else Random.bytes(8).load_le64(0)
-  var app = App.new(seed, Occasion.all[options.party - 1])
+  var app = App.new(seed, Occasion.all[options.party - 1], options.smallest)
   ending = run_on_screen(edit app) catch e {
     return io.report(1, "cake: can't use the terminal: {e}")
   }

@@ -51,3 +51,26 @@ test "a party that doesn't exist is refused before the terminal is touched" {
   Terminal.attached = false
   expect main() == 2 and Stdout.out.is_empty()
 }
+
+test "--smallest works alone, or with the other options" {
+  run_as_written()
+  Env.trusts_arguments = true
+  smallest = each("1", "2", "3")
+  Env.arguments = ["--smallest", smallest]
+  if each(false, true) { Env.arguments += ["--party", "2", "--seed", "11"] }
+  Stdin.after(1s, "q")
+  expect main() == 0 and Stdout.out.contains("Min {smallest}") == (smallest != "1")
+}
+
+test "any other --smallest is refused by name before the terminal is touched" {
+  (value, problem): (Str, Str) = each(
+    ("0", "has to be 1, 2 or 3"),
+    ("4", "has to be 1, 2 or 3"),
+    ("-1", "has to be 1, 2 or 3"),
+    ("two", "has to be an integer"),
+  )
+  Env.arguments = ["--smallest", value]
+  Terminal.attached = false
+  expect main() == 2 and Stdout.out.is_empty()
+  expect Log.lines.any(line => line.contains("--smallest") and line.contains(problem))
+}

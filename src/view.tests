@@ -34,7 +34,7 @@ fn sizes_after(edit game: App, keys: Str) -> List<Int> {
 
 test "no slide leaves a piece with fewer than 2 slices, if that's the smallest" {
   var game = App.new(11, :lunch, smallest: 2)
-  expect sizes_after(edit game, "") == [4, 4, 4]
+  expect sizes_after(edit game, "") == [4, 4, 4] and top_line(edit game, "").contains("Min 2")
   expect sizes_after(edit game, left.repeat(3)) == [2, 6, 4]
   expect sizes_after(edit game, right.repeat(5)) == [6, 2, 4]
   expect sizes_after(edit game, "{down}{left}") == [6, 2, 4]
@@ -58,7 +58,7 @@ test "a slide that's stopped isn't a change" {
 
 test "the smallest piece lasts through a new cake" {
   var game = App.new(21, :tea, smallest: 3)
-  expect sizes_after(edit game, "gyn") == [5, 5]
+  expect sizes_after(edit game, "gyn") == [5, 5] and top_line(edit game, "").contains("Min 3")
   expect sizes_after(edit game, left.repeat(4)) == [3, 7]
 }
 
@@ -77,13 +77,27 @@ test "every party can be won without slivers, and giving up doesn't show one" {
   }
 }
 
+fn top_line(edit game: App, keys: Str) -> Text {
+  press(edit game, keys).lines()[0].words().list().join(" ")
+}
+
+test "the top line shows a smallest piece of 2 or 3, and cuts nothing off" {
+  (occasion, smallest) = (each(Occasion.all), each(1..=3))
+  var game = App.new(1, occasion, smallest)
+  title = "Cake Without Envy Party {Int(occasion) + 1}: {occasion.title}"
+  rule = ["", " Min 2", " Min 3"][smallest - 1]
+  for (keys, servings) in [("", 0), ("2\r1\r2\r1\r2\r1\r2\r1\r2\r1\r", 10), ("gy", 10), ("n", 0)] {
+    expect top_line(edit game, keys) == "{title}{rule} Servings {servings} Par {occasion.par} ★ 0"
+  }
+}
+
 test "with a smallest piece of 1, a single slice can still win" {
   var game = App.new(11, :lunch), explicit = App.new(11, :lunch, smallest: 1)
   for key in ["", "3", left, left, left, down, left, left, "\r"] {
     expect frame_after(edit game, key).runs() == frame_after(edit explicit, key).runs()
   }
 
-  expect sizes(game.party.division) == [1, 5, 6]
+  expect sizes(game.party.division) == [1, 5, 6] and not top_line(edit game, "").contains("Min")
   expect press(edit game, "").contains("No envy, in 1 serving!")
 }
 

@@ -13,7 +13,13 @@ fn wait_for(terminal: net.Conn, edit screen: tui.Pane, text: Str) {
 }
 
 // Each step has keys to type, and the text that they should bring up.
-fn play(party: Int, seed: Int, size: (tui.Dimension, tui.Dimension), steps: [(Text, Text)]) {
+fn play(
+  party: Int,
+  seed: Int,
+  smallest: Int?,
+  size: (tui.Dimension, tui.Dimension),
+  steps: [(Text, Text)],
+) {
   (columns, rows) = size
   program = Env.get("PROGRAM") else panic("PROGRAM isn't set")
   options = exec.Start {
@@ -24,8 +30,13 @@ fn play(party: Int, seed: Int, size: (tui.Dimension, tui.Dimension), steps: [(Te
     input_permit: exec.any_input(),
   }
 
-  :started(child) =
-    exec.start("{program} --party {party} --seed {seed}", options) else panic("it didn't start")
+  launch = if smallest is some(slices) {
+    exec.start("{program} --party {party} --seed {seed} --smallest {slices}", options)
+  } else {
+    exec.start("{program} --party {party} --seed {seed}", options)
+  }
+
+  :started(child) = launch else panic("it didn't start")
   terminal = Exec.stream(child, :input) else panic("it has no terminal")
   var screen = tui.Pane.new(columns, rows, 0)
   wait_for(terminal, edit screen, "Servings 0")
@@ -42,8 +53,13 @@ fn play(party: Int, seed: Int, size: (tui.Dimension, tui.Dimension), steps: [(Te
 }
 
 fn main() {
+  // This can't be tested in src/main.tests, since --help ends the process.
+  program = Env.get("PROGRAM") else panic("PROGRAM isn't set")
+  help = exec.output("{program} --help", timeout: 10s)
+  if not help.contains("--smallest N") { panic("--help doesn't list --smallest") }
+
   // This game was worked out by hand from its clues. Grandpa ends up with an exact tie.
-  play(2, 11, (80, 24), [
+  play(2, 11, none, (80, 24), [
     ("\r", "It has less lemon. I hate it!"),
     ("\x1b[D\x1b[D3\x1b[Bhh\r", "2 guests want another plate"),
     ("3\r", "No envy, in 3 servings!"),
@@ -56,7 +72,10 @@ fn main() {
     weddings += [("\r", "Servings 1"), ("gy", "No stars"), ("n", "Their tastes are secret")]
   }
 
-  play(7, 1, (300, 90), weddings)
+  play(7, 1, none, (300, 90), weddings)
+
+  // These take the most baking, since the fewest cakes will do.
+  play(7, 1, 3, (80, 24), weddings + [("\rh2\r", "Min 3  Servings 2  Par 12  ★ 0")])
 
   // The worksheet keeps up after 500 servings. The opening cuts are never fair, so none of them
   // wins.
@@ -66,5 +85,5 @@ fn main() {
     long_party += [("l", "Worksheet for the cake"), ("[", "Worksheet for serving {number} of 500")]
   }
 
-  play(7, 5, (80, 24), long_party + [("u\r", "Serving 500 of 500")])
+  play(7, 5, none, (80, 24), long_party + [("u\r", "Serving 500 of 500")])
 }
