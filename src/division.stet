@@ -64,6 +64,11 @@ pub fn Division.guests(self) -> Size { @plates.size }
 pub fn Division.slices(self) -> Size { @edges[@plates.size] }
 
 pub fn Division.has_no_slivers(self, smallest: Smallest) -> Bool {
+  // The bakery and the claims both rely on this, so it's said again in other words.
+  claim result == every j in 0..@edges.size {
+    every i in 0..j { @edges[i] + smallest <= @edges[j] }
+  }
+
   every piece in 0..@guests() { @edges[piece + 1] - @edges[piece] >= smallest }
 }
 
