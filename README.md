@@ -12,6 +12,12 @@ It needs a terminal of at least 80 by 24.
     stet build
     tmp/main                        # start at the first party
     tmp/main --party 2 --seed 11    # choose the party, and get the same cake each time
+    tmp/main --smallest 2           # no slivers: every piece has at least 2 slices
+
+`--smallest` is the fewest slices that a piece may have: 1, 2 or 3, and 1 by default. It lasts for
+the whole game, and the top line shows "Min 2" or "Min 3". A slide that would leave a smaller piece
+does nothing. A cake that can't be shared fairly under that rule is passed over, so a seed may give
+other cakes than it does without the option.
 
 | Key | What it does |
 |-|-|
@@ -44,6 +50,8 @@ Envy and winning:
 - A guest is envious exactly when another piece is worth more to them, and then names the best one.
 - A serving wins exactly when nobody is envious.
 - The whole cake is served, and each guest has one piece of their own.
+- No piece has fewer slices than the smallest that the game began with, in any party, in an earlier
+  serving or in the answer shown on giving up.
 - The cake and the tastes never change during a party, and no action replaces a party in play.
 
 Clues and secrets:
@@ -64,10 +72,12 @@ The worksheet:
 
 Keys:
 - Sliding, choosing, handing over, looking back, undoing and serving do what the table says, and
-  nothing else to the party. Serving the same plates twice running counts once.
+  nothing else to the party. A slide is stopped just when it would leave too small a piece.
+  Serving the same plates twice running counts once.
 - Nothing but serving costs a serving or gets a clue, and earlier servings stay as they were.
 - In play, only w opens the worksheet, and only w and serving shut it. Each party opens with it shut.
-- From any position in play, the arrows, the digits and Enter can make any fair answer and win with it.
+- From any position in play, the arrows, the digits and Enter can make any fair answer that has no
+  piece too small, and win with it.
 - Giving up needs a yes, lays out a fair answer and earns no stars. Only a win leads to the next
   party, and it earns three stars within par, two within twice par, and otherwise one.
 
@@ -83,9 +93,9 @@ don't is only tested.
 
 ## What's checked at run time
 
-Every cake has a fair answer. A search finds one, and it's checked each time a cake is baked. It's
-proved that no party starts without one, and that the search misses no fair cuts, but only tested
-that baking finishes.
+Every cake has a fair answer with no piece too small. A search finds one, and it's checked each time
+a cake is baked. It's proved that no party starts without one, and that the search misses no fair
+cuts, but only tested that baking finishes.
 
 ## What's only tested
 
@@ -98,5 +108,8 @@ that baking finishes.
   slow model's, including the widest ranges at 80 by 24, and run the built game through 500 servings.
 - Reading the keys, with or without Shift, Ctrl or Alt, what the letters, [, ], Tab and Space stand
   for, quitting, small windows and the command line.
+- That `--smallest` reaches the game and shows on the top line, and that without it a seed bakes the
+  cakes that it did before.
 - That a cake has its party's toppings, likes and hates.
-- A simulated player who knows only the notebook wins every kind of party, within par on average.
+- A simulated player who knows only the notebook wins every kind of party, within par on average,
+  at each `--smallest`.
