@@ -50,19 +50,21 @@ Envy and winning:
 - A guest is envious exactly when another piece is worth more to them, and then names the best one.
 - A serving wins exactly when nobody is envious.
 - The whole cake is served, and each guest has one piece of their own.
-- No piece has fewer slices than the smallest that the game began with, in any party, in an earlier
-  serving or in the answer shown on giving up.
+- No piece has fewer slices than the game's minimum, which never changes. That holds in every party,
+  in earlier servings and in the answer shown on giving up.
 - The cake and the tastes never change during a party, and no action replaces a party in play.
 
 Clues and secrets:
 - Every clue, and every taste in the notebook, is true.
-- A guest gives away a secret taste if one speaks for the plate that they'd take, and otherwise says
-  what matters most. A taste that counts against that plate isn't mentioned.
+- A clue never names a taste that counts against the plate that the guest would take.
+- A guest gives away a secret taste if one speaks for that plate, and otherwise says what matters
+  most. That choice is proved, given a list of the tastes that are already known. That the game uses
+  your notebook as the list is only tested.
 - A taste is in the notebook once a clue has named it, and no sooner. New clues always cost a serving.
-- Until a party is over, what it tells the screen doesn't depend on any other taste, or on the answer.
-  That's proved of each question that the screen may ask, and the compiler refuses any other. Only a
-  test could catch a secret that was put in a new public field, or the code that reads the keys
-  peeking by playing a copy of the game.
+- Until a party is over, the screen learns nothing about the tastes or the answer except through the
+  guests' remarks. That's proved of each question that the screen's code may ask the game, and the
+  compiler refuses any other. Two other kinds of leak are left to tests: a secret put in a new public
+  field, and the code that reads the keys playing a copy of the game to peek.
 
 The worksheet:
 - Each true worth lies within its range, and a guest marked "content" or "envious" is so when served.
@@ -86,10 +88,10 @@ Cakes:
   gets which piece.
 - Each guest loves exactly one of the cake's toppings, and no two have all the same tastes.
 
-The proofs start at a key that has been read, and stop at what's handed to the drawing code. They're
-about calls that return. Choosing, sliding, handing over, looking back, undoing, serving, giving up and
-working out the worksheet are proved not to panic. That baking, starting the next party and drawing
-don't is only tested.
+The proofs start at a key that has been read, and stop at what's handed to the drawing code. They
+assume that the game doesn't crash or hang. Choosing, sliding, handing over, looking back, undoing,
+serving, giving up and working out the worksheet are proved not to crash. For baking, starting the
+next party and drawing, that's only tested.
 
 ## What's checked at run time
 
