@@ -5,6 +5,11 @@ import ./app { App }
 import ./puzzle { Puzzle }
 import ./view
 
+pub const up = "\x1b[A"
+pub const down = "\x1b[B"
+pub const right = "\x1b[C"
+pub const left = "\x1b[D"
+
 pub fn frame_after(edit game: App, keys: Str, size: (Int, Int) = (80, 24)) -> Frame {
   var session = ui.Session.new(size)
   session.send_keys(keys)
@@ -14,6 +19,14 @@ pub fn frame_after(edit game: App, keys: Str, size: (Int, Int) = (80, 24)) -> Fr
 // Types the keys, and returns the text on the screen.
 pub fn press(edit game: App, keys: Str, size: (Int, Int) = (80, 24)) -> Text {
   frame_after(edit game, keys, size).text()
+}
+
+// Types the keys, and returns whether they ended the game.
+pub fn quits_at(edit game: App, keys: Str, size: (Int, Int) = (80, 24)) -> Bool {
+  var session = ui.Session.new(size)
+  session.send_keys(keys)
+  _ = session.render((edit provider) => with ui.View = edit provider { view.show(edit game) })
+  session.has_quit()
 }
 
 pub fn peek(game: App) -> Puzzle {

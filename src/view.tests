@@ -4,16 +4,11 @@ import ./cake
 import ./division { Smallest }
 import ./family
 import ./occasion { Occasion }
-import ./player { frame_after, peek, press }
+import ./player { down, frame_after, left, peek, press, right, up }
 import ./samples { model_worth, sizes }
 import ./solver
 import ./speech
 import ./tastes { Feeling }
-
-const up = "\x1b[A"
-const down = "\x1b[B"
-const right = "\x1b[C"
-const left = "\x1b[D"
 
 test "the arrows choose a piece and slide its cut, and a digit hands it over" {
   var game = App.new(1, :lunch)

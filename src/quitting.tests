@@ -1,0 +1,40 @@
+// When q asks first, and what answers it.
+import ./app { App }
+import ./player { left, press, quits_at, right }
+import ./samples { sizes }
+
+const question = "Quit? Nothing is saved."
+
+test "q quits at once when there's nothing to lose" {
+  var game = App.new(11, :lunch)
+  expect not quits_at(edit game, each(left, "\rgy"))
+  expect quits_at(edit game, "q")
+}
+
+test "q asks first once the party has had a serving, and only y quits" {
+  var game = App.new(11, :lunch)
+  served = press(edit game, "\r")
+  expect not quits_at(edit game, "q")
+  asking = press(edit game, "")
+  expect asking.lines()[..22] == served.lines()[..22]
+  expect asking.lines()[22].trim() == question
+  expect asking.lines()[23].trim() == "y quit  any other key stay"
+
+  expect not quits_at(edit game, "q") and press(edit game, "") == served
+  expect not quits_at(edit game, "q{left}") and press(edit game, "") == served
+  expect sizes(game.party.division) == [4, 4, 4] and served.contains("Servings 1 ")
+  expect quits_at(edit game, "qy")
+}
+
+test "q asks first while I have stars, unless the window is too small" {
+  var game = App.new(11, :tea)
+  won = press(edit game, "{right}{right}\r")
+  expect won.contains("★★★ No envy")
+  expect not quits_at(edit game, "q") and press(edit game, "").contains(question)
+  expect press(edit game, "n") == won
+
+  expect not quits_at(edit game, "nq")
+  asking = press(edit game, "")
+  expect asking.contains("Sunday Lunch") and asking.contains("Servings 0 ")
+  expect asking.contains(question) and quits_at(edit game, "q", (40, 10))
+}
