@@ -2,7 +2,10 @@
 import extra/term_ui as ui
 import extra/tui { Frame }
 import ./app { App }
+import ./division { Division }
 import ./puzzle { Puzzle }
+import ./samples { sizes }
+import ./solver
 import ./view
 
 pub const up = "\x1b[A"
@@ -33,4 +36,15 @@ pub fn peek(game: App) -> Puzzle {
   var abandoned = copy game.party
   abandoned.give_up()
   abandoned.revealed() else panic("the party is over")
+}
+
+// The fair answers that have no slivers.
+pub fn allowed_answers(game: App) -> List<Division> {
+  solver.fair_answers(peek(game))
+    .filter(answer => sizes(answer).all(size => size >= game.party.smallest))
+}
+
+// Wins the party, unless it's already over.
+pub fn win(edit game: App) {
+  if game.party.outcome is none { view.key_in_and_win(edit game, allowed_answers(game)[0]) }
 }

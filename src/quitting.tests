@@ -1,6 +1,6 @@
 // When q asks first, and what answers it.
 import ./app { App }
-import ./player { left, press, quits_at, right }
+import ./player { left, press, quits_at, right, win }
 import ./samples { sizes }
 
 const question = "Quit? Nothing is saved."
@@ -37,4 +37,37 @@ test "q asks first while I have stars, unless the window is too small" {
   asking = press(edit game, "")
   expect asking.contains("Sunday Lunch") and asking.contains("Servings 0 ")
   expect asking.contains(question) and quits_at(edit game, "q", (40, 10))
+}
+
+table Step | keys: Str {
+  win      | ""
+  serve    | "\r"
+  slide    | "l"
+  look     | "["
+  sheet    | "w"
+  give_up  | "gy"
+  go_on    | "n"
+}
+
+type Steps = List<Step> where it.size <= 12
+
+test "q alone ends a game just when there are no stars or servings to lose" (
+  seed: u8,
+  steps: Steps,
+) {
+  set_time_limit(120s)
+  var game = App.new(seed, :tea)
+  for step in steps {
+    if step is :win { win(edit game) }
+    screen = press(edit game, step.keys)
+    has_stars = not screen.contains("★ 0")
+    has_servings = screen.contains("Enter serve") and not screen.contains("Servings 0 ")
+
+    // The key may bounce, or be meant to close something.
+    for slip in ["q", "qqq", "?qq", "gqq"] {
+      var slipped = copy game
+      expect quits_at(edit slipped, slip) == not (has_stars or has_servings)
+      expect slipped.party == game.party and slipped.total_stars() == game.total_stars()
+    }
+  }
 }

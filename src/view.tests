@@ -4,7 +4,7 @@ import ./cake
 import ./division { Smallest }
 import ./family
 import ./occasion { Occasion }
-import ./player { down, frame_after, left, peek, press, right, up }
+import ./player { allowed_answers, down, frame_after, left, peek, press, right, up }
 import ./samples { model_worth, sizes }
 import ./solver
 import ./speech
@@ -128,12 +128,6 @@ test "each key in the README makes its move" {
   acted.act(action)
   expect press(edit typed, keys) == press(edit acted, "")
   expect typed.selected == acted.selected and typed.party.division == acted.party.division
-}
-
-// The fair answers that have no slivers.
-fn allowed_answers(game: App) -> List<Division> {
-  solver.fair_answers(peek(game))
-    .filter(answer => sizes(answer).all(size => size >= game.party.smallest))
 }
 
 // Its proof only covers the calls that return.
