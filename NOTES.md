@@ -18,6 +18,7 @@
 10. Looking at the worksheet or at an earlier serving never costs a serving, and never gets a new clue.
 11. No piece ever has fewer slices than `--smallest` asks for, even in the answer shown on giving up.
 12. `--smallest 1` is the same as no option, and both give each seed the game that it had before.
+13. In a window that fits the game, q alone never loses my stars, or an unfinished party's servings.
 
 ## Other rules
 - Cuts fall only between slices, and a cut stops `--smallest` slices short of its neighbor or the end.
@@ -45,8 +46,8 @@
 - A win earns three stars within par, two within twice par, and otherwise one. Servings are unlimited.
 - Giving up earns no stars, and is followed by a new cake for the same party.
 - After the seventh party, it repeats with new cakes.
-- The key that closes the help, or says no to giving up, does nothing else, even if it's q. Any key
+- The key that closes the help, or says no to a question, does nothing else, even if it's q. Any key
   will do, except Ctrl-C, Ctrl-L and Ctrl-Z, which always interrupt, redraw and suspend.
 - The mouse is captured, and does nothing.
 - Nothing is saved between games.
-- While the window is too small, the party waits, and only quitting works.
+- While the window is too small, the party waits, and only quitting works. It doesn't ask first.

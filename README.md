@@ -31,7 +31,7 @@ other cakes than it does without the option.
 | g, then y | Give up, and see a fair answer |
 | n | Go on, once the party is over |
 | ? | Help |
-| q | Quit |
+| q | Quit. If you have stars, or the party in play has had a serving, it asks for a y first |
 
 Each slice of cake is worth 1 to everyone. Each topping adds 5 for a guest who loves it, 2 if they
 like it, 0 if they don't care and -3 if they hate it.
@@ -82,6 +82,8 @@ Keys:
   piece too small, and win with it.
 - Giving up needs a yes, lays out a fair answer and earns no stars. Only a win leads to the next
   party, and it earns three stars within par, two within twice par, and otherwise one.
+- Quitting needs a yes just when you have stars, or the party in play has had a serving. Ctrl-C, and
+  q in too small a window, never ask, which is only tested.
 
 Cakes:
 - A party opens with nearly equal pieces, handed out in order. Those cuts are never fair, whoever
@@ -109,7 +111,7 @@ cuts, but only tested that baking finishes.
 - How the worksheet and earlier servings are drawn. Tests compare the worksheet on the screen with a
   slow model's, including the widest ranges at 80 by 24, and run the built game through 500 servings.
 - Reading the keys, with or without Shift, Ctrl or Alt, what the letters, [, ], Tab and Space stand
-  for, quitting, small windows and the command line.
+  for, that quitting ends the program, small windows and the command line.
 - That `--smallest` reaches the game and shows on the top line, and that without it a seed bakes the
   cakes that it did before.
 - That a cake has its party's toppings, likes and hates.

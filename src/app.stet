@@ -14,11 +14,12 @@ pub type Action =
   | serve
   | next_party
   | ask_to_give_up
+  | quit
   | confirm
   | help
 
 // Something that's shown over the party, until the next key.
-pub type Notice = help | give_up_question
+pub type Notice = help | give_up_question | quit_question
 
 pub type App {
   rng: Rng,
@@ -28,6 +29,7 @@ pub type App {
   // Whether the worksheet takes the place of the remarks, while the party is in play.
   pub readonly shows_worksheet: Bool = false,
   pub readonly notice: Notice? = none,
+  pub readonly has_quit: Bool = false,
   earlier_stars: Size = 0,
 }
   claim @selected < @party.division.guests()
@@ -86,6 +88,10 @@ fn App.start_next_party(edit self) {
   @shows_worksheet = false
 }
 
+fn App.has_something_to_lose(self) -> Bool {
+  @total_stars() > 0 or (@party.outcome is none and @party.servings() > 0)
+}
+
 // What each action does to a party in play.
 spec fn App.has_played(self, before: App, action: Action) -> Bool {
   (now, was) = (@party, before.party)
@@ -99,6 +105,7 @@ spec fn App.has_played(self, before: App, action: Action) -> Bool {
   notice: Notice? = match action {
     :help => :help
     :ask_to_give_up => :give_up_question
+    :quit if before.earlier_stars > 0 or was.servings() > 0 => :quit_question
     else => none
   }
 
@@ -141,12 +148,14 @@ spec fn App.has_played(self, before: App, action: Action) -> Bool {
 pub fn App.act(edit self, pressed: Action?) {
   spec is_playing = old @notice is none and (old @party).outcome is none
   spec is_over = old @notice is none and (old @party).outcome is not none
+  spec has_stars = old @earlier_stars > 0 or (old @party).outcome == :won
+  spec has_servings = (old @party).outcome is none and not (old @party).history.is_empty()
 
   claim if is_playing {
     if pressed is some(action) { @has_played(old self, action) } else { identical(self, old self) }
   }
 
-  // The key that closes a notice does nothing else, unless it's a yes to giving up.
+  // The key that closes a notice does nothing else, unless it's a yes to a question.
   claim if old @notice is some(shown) {
     @notice is none
       and @selected == old @selected
@@ -163,8 +172,21 @@ pub fn App.act(edit self, pressed: Action?) {
     @party.history == (old @party).history and @party.notebook == (old @party).notebook
   }
 
-  // The help still opens once a party is over.
-  claim if is_over { (@notice is not none) == (pressed == :help) }
+  // Quitting takes a yes, unless there are no stars or servings to lose.
+  claim if not old @has_quit {
+    @has_quit
+      == if old @notice is some(shown) {
+        shown is :quit_question and pressed == :confirm
+      } else {
+        pressed == :quit and not has_stars and not has_servings
+      }
+  }
+
+  // The help and the question about quitting still open once a party is over.
+  claim if is_over {
+    (@notice == :help) == (pressed == :help)
+      and (@notice == :quit_question) == (pressed == :quit and has_stars)
+  }
 
   // Only a win leads to the next occasion, and only a win adds stars.
   claim if is_over and pressed == :next_party {
@@ -182,12 +204,15 @@ pub fn App.act(edit self, pressed: Action?) {
 
   if @notice.take() is some(notice) {
     if notice is :give_up_question and pressed == :confirm { @party.give_up() }
+    if notice is :quit_question and pressed == :confirm { @has_quit = true }
     return
   }
 
   action = pressed else return
   match action {
     :help => @notice = :help
+    :quit if @has_something_to_lose() => @notice = :quit_question
+    :quit => @has_quit = true
     :next_party if @party.outcome is not none => @start_next_party()
     else => if @party.outcome is none { @play(action) }
   }
@@ -211,7 +236,7 @@ fn App.play(edit self, action: Action) {
       @shows_worksheet = false
     }
     :ask_to_give_up => @notice = :give_up_question
-    :next_party | :confirm | :help => {}
+    :next_party | :quit | :confirm | :help => {}
   }
 }
 

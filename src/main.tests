@@ -19,9 +19,18 @@ test "q quits, and the terminal is put back" {
   expect Stdout.out.contains("Cake Without Envy")
 }
 
+test "with stars to lose, y at the question is a success, and Ctrl-C never asks" {
+  run_as_written()
+  Env.trusts_arguments = true
+  Env.arguments = ["--seed", "11"]
+  (keys, status): (Str, u8) = each(("qy", 0), ("q\x03", 130), ("\x03", 130))
+  Stdin.after(1s, "ll\rn{keys}")
+  expect main() == status and Terminal.mode is :normal
+}
+
 test "Ctrl-C isn't a success, and works over a notice too" {
   run_as_written()
-  Stdin.after(1s, each("\x03", "?\x03", "g\x03"))
+  Stdin.after(1s, each("\x03", "?\x03", "g\x03", "\rq\x03"))
   expect main() == 130
 }
 

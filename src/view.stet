@@ -31,6 +31,7 @@ table action_for(key: Key) -> Action? {
   :char('u')                  => :undo
   :char('n')                  => :next_party
   :char('g')                  => :ask_to_give_up
+  :char('q')                  => :quit
   :char('y')                  => :confirm
   :char('?')                  => :help
   :char('1')                  => :hand(0)
@@ -42,9 +43,10 @@ table action_for(key: Key) -> Action? {
 }
 
 pub fn show(edit game: App) {
-  if ui.is_pressed(:char('q')) { ui.quit() }
   ui.with_size((columns, rows) => {
     if columns < min_columns or rows < min_rows {
+      // There's no room to ask first.
+      if ui.is_pressed(:char('q')) { ui.quit() }
       return ui.text(
         "The cake doesn't fit. Make the window at least {min_columns} by {min_rows}, or press q to quit."
       )
@@ -54,7 +56,6 @@ pub fn show(edit game: App) {
       match event {
         // term_ui interrupts, redraws and suspends at these.
         :key(:char('c' | 'l' | 'z'), :ctrl) => return false
-        :key(:char('q'), :plain) if game.notice is none => return false
         :key(key, :plain) => game.act(action_for(key))
         :key(_, _) if game.notice is not none => game.act(none)
         else => return false
@@ -62,6 +63,8 @@ pub fn show(edit game: App) {
 
       true
     })
+
+    if game.has_quit { ui.quit() }
 
     // The timer's only job is to make the view run again.
     if game.party.outcome == :won { _ = ui.every("confetti", decorations.confetti_beat) }
@@ -123,6 +126,7 @@ fn draw_title(edit frame: Frame, game: App) {
 fn status(game: App) -> Text {
   current = game.party
   if game.notice == :give_up_question { return "Give up on this cake, and see a fair answer?" }
+  if game.notice == :quit_question { return "Quit? Nothing is saved." }
   if current.outcome == :gave_up {
     return "Here's one way to leave nobody envious. No stars this time."
   }
@@ -174,6 +178,8 @@ fn key_hints(game: App) -> List<(Text, Text)> {
   if game.notice == :give_up_question {
     return [("y", "give up"), ("any other key", "keep cutting")]
   }
+
+  if game.notice == :quit_question { return [("y", "quit"), ("any other key", "stay")] }
 
   if game.party.outcome is not none {
     next = game.next_occasion()

@@ -4,7 +4,7 @@ import ./cake
 import ./division { Smallest }
 import ./family
 import ./occasion { Occasion }
-import ./player { allowed_answers, down, frame_after, left, peek, press, right, up }
+import ./player { allowed_answers, down, frame_after, left, peek, press, quits_at, right, up }
 import ./samples { model_worth, sizes }
 import ./solver
 import ./speech
@@ -119,6 +119,7 @@ test "each key in the README makes its move" {
     ("w", :toggle_worksheet),
     ("u", :undo),
     ("g", :ask_to_give_up),
+    ("q", :quit),
     ("?", :help),
   )
 
@@ -153,20 +154,20 @@ test "a window that's too small says so, and takes no moves" {
   expect game.party.division.edges == [0, 5, 10]
 }
 
-test "q quits in play, after a party and in a small window, but only closes a notice" {
+test "q quits before a serving, after giving up and in a small window, but only closes a notice" {
   (keys, columns, quits): (Str, Int, Bool) = each(
-    ("\r", 80, true),
+    ("", 80, true),
+    ("\r", 80, false),
+    ("\r", 79, true),
     ("gy", 80, true),
     ("", 79, true),
     ("?", 79, true),
     ("?", 80, false),
     ("g", 80, false),
   )
-  var game = App.new(1, :tea), session = ui.Session.new((columns, 24))
+  var game = App.new(1, :tea)
   _ = press(edit game, keys)
-  session.send_keys("q")
-  _ = session.render((edit provider) => with ui.View = edit provider { show(edit game) })
-  expect session.has_quit() == quits
+  expect quits_at(edit game, "q", (columns, 24)) == quits
 }
 
 test "serving shows every guest's remark in full" {
@@ -398,10 +399,10 @@ fn all_keys() -> List<Key> {
 test "a notice closes at any key, whatever is held down, and only a plain key does more" {
   set_time_limit(120s)
   var start = App.new(1, :tea)
-  _ = press(edit start, each("?", "g", ""))
+  _ = press(edit start, each("?", "g", "\rq", ""))
   mods = each(tui.Mods.all)
   for key in all_keys() {
-    is_move = start.notice is none or (start.notice == :give_up_question and key == :char('y'))
+    is_move = start.notice is none or (start.notice != :help and key == :char('y'))
     if mods is :plain and is_move { continue }
 
     var game = copy start, session = ui.Session.new((80, 24))
@@ -427,7 +428,7 @@ test "no keys break the screen, at any size" (
   size: (Columns, Rows),
 ) {
   set_time_limit(120s)
-  keys = "h hhhhh l lllll j k 1 2 3 4 5 \r [ ] w u n g gy ?".split(' ').list()
+  keys = "h hhhhh l lllll j k 1 2 3 4 5 \r [ ] w u n g gy ? \rq".split(' ').list()
   var game = App.new(u64(choices.size), occasion, smallest)
   for choice in choices {
     screen = press(edit game, keys[choice % keys.size], (size.0, size.1))
@@ -482,7 +483,7 @@ test "other tastes make no difference to any cell or color, until a guest says s
   var game = App.new(u64(each(0..2)), :feast), others = twins(game)
 
   // Going back and forth draws out few clues, so some secrets outlast twice the par.
-  keys = "x w w j 3 ? x g x \r h u k l l l u w 1 u" + " l\r h\r".repeat(8) + " [ w [ ]"
+  keys = "x w w j 3 ? x g x \r q x h u k l l l u w 1 u" + " l\r h\r".repeat(8) + " [ w [ ]"
   for key in keys.split(' ') {
     seen = frame_after(edit game, key).runs()
     var still_alike = List<App>()

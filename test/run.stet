@@ -12,7 +12,7 @@ fn wait_for(terminal: net.Conn, edit screen: tui.Pane, text: Str) {
   }
 }
 
-// Each step has keys to type, and the text that they should bring up.
+// Each step has keys to type, and the text that they should bring up. The last ends the game.
 fn play(
   party: Int,
   seed: Int,
@@ -45,8 +45,6 @@ fn play(
     wait_for(terminal, edit screen, text)
   }
 
-  terminal.add("q".bytes)
-
   // Read to the end, since it can't end while the terminal's buffer is full.
   while tasks.limit_waits(10s, () => terminal.next()) is not none {}
   if not exec.wait_for_end(child) is :exited(0) { panic("it didn't end cleanly") }
@@ -58,13 +56,21 @@ fn main() {
   help = exec.output("{program} --help", timeout: 10s)
   if not help.contains("--smallest N") { panic("--help doesn't list --smallest") }
 
+  quit_with_yes: List<(Text, Text)> = [("q", "Quit? Nothing is saved."), ("y", "")]
+
   // This game was worked out by hand from its clues. Grandpa ends up with an exact tie.
-  play(2, 11, none, (80, 24), [
-    ("\r", "It has less lemon. I hate it!"),
-    ("\x1b[D\x1b[D3\x1b[Bhh\r", "2 guests want another plate"),
-    ("3\r", "No envy, in 3 servings!"),
-    ("n", "The Picnic"),
-  ])
+  play(
+    2,
+    11,
+    none,
+    (80, 24),
+    [
+      ("\r", "It has less lemon. I hate it!"),
+      ("\x1b[D\x1b[D3\x1b[Bhh\r", "2 guests want another plate"),
+      ("3\r", "No envy, in 3 servings!"),
+      ("n", "The Picnic"),
+    ] + quit_with_yes,
+  )
 
   // The largest party, many times over, on a large screen.
   var weddings = List<(Text, Text)>()
@@ -72,10 +78,10 @@ fn main() {
     weddings += [("\r", "Servings 1"), ("gy", "No stars"), ("n", "Their tastes are secret")]
   }
 
-  play(7, 1, none, (300, 90), weddings)
+  play(7, 1, none, (300, 90), weddings + [("q", "")])
 
   // These take the most baking, since the fewest cakes will do.
-  play(7, 1, 3, (80, 24), weddings + [("\rh2\r", "Min 3  Servings 2  Par 12  ★ 0")])
+  play(7, 1, 3, (80, 24), weddings + [("\rh2\r", "Min 3  Servings 2  Par 12  ★ 0")] + quit_with_yes)
 
   // The worksheet keeps up after 500 servings. The opening cuts are never fair, so none of them
   // wins.
@@ -85,5 +91,5 @@ fn main() {
     long_party += [("l", "Worksheet for the cake"), ("[", "Worksheet for serving {number} of 500")]
   }
 
-  play(7, 5, none, (80, 24), long_party + [("u\r", "Serving 500 of 500")])
+  play(7, 5, none, (80, 24), long_party + [("u\r", "Serving 500 of 500")] + quit_with_yes)
 }
