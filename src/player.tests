@@ -24,6 +24,12 @@ pub fn press(edit game: App, keys: Str, size: (Int, Int) = (80, 24)) -> Text {
   frame_after(edit game, keys, size).text()
 }
 
+// Types the keys, and returns the slices in each piece.
+pub fn sizes_after(edit game: App, keys: Str) -> List<Int> {
+  _ = press(edit game, keys)
+  sizes(game.party.division)
+}
+
 // Types the keys, and returns whether they ended the game.
 pub fn quits_at(edit game: App, keys: Str, size: (Int, Int) = (80, 24)) -> Bool {
   var session = ui.Session.new(size)

@@ -4,7 +4,7 @@ import ./cake
 import ./division { Smallest }
 import ./family
 import ./occasion { Occasion }
-import ./player { allowed_answers, down, frame_after, left, peek, press, quits_at, right, up }
+import ./player { allowed_answers, down, frame_after, left, peek, press, quits_at, right, sizes_after, up }
 import ./samples { model_worth, sizes }
 import ./solver
 import ./speech
@@ -19,12 +19,6 @@ test "the arrows choose a piece and slide its cut, and a digit hands it over" {
   _ = press(edit game, "{up}{up}{left}4")
   expect game.selected == 2
   expect game.party.division.edges == [0, 3, 9, 12] and game.party.division.plates == [0, 2, 1]
-}
-
-// Types the keys, and returns the slices in each piece.
-fn sizes_after(edit game: App, keys: Str) -> List<Int> {
-  _ = press(edit game, keys)
-  sizes(game.party.division)
 }
 
 test "no slide leaves a piece with fewer than 2 slices, if that's the smallest" {
