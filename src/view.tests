@@ -4,7 +4,9 @@ import ./cake
 import ./division { Smallest }
 import ./family
 import ./occasion { Occasion }
-import ./player { allowed_answers, down, frame_after, left, peek, press, quits_at, right, sizes_after, up }
+import ./player {
+  allowed_answers, down, frame_after, left, peek, press, quits_at, right, sizes_after, up,
+}
 import ./samples { model_worth, sizes }
 import ./solver
 import ./speech

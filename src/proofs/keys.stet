@@ -1,5 +1,5 @@
-// Proves that the keys can make any fair answer that has no slivers and win with it, by typing
-// them. The game never calls these.
+// Proves what the keys can do, by typing them: win with any fair answer that has no slivers, and
+// return from looking back. The game never calls these.
 part of view
 
 // It starts from any party in play, whatever has been done to it so far.
@@ -105,5 +105,32 @@ fn choose(edit game: App, piece: Size) {
     invariant game.selected == if piece < from { from - done } else { from + done }
 
     game.act(action_for(if piece < from { :up } else { :down }))
+  }
+}
+
+// After any amount of looking back, the player can return to the cuts and plates that they had, and
+// it costs no serving.
+pub fn look_back_and_return(edit game: App, looks: [Key]) {
+  proved require is_still_cutting(game, game)
+  proved require every key in looks { key is :char('[' | ']' | 'u' | 'w') }
+  claim game.party.division == (old game).party.division and is_still_cutting(game, old game)
+
+  had = game.party.division
+  for key in looks {
+    invariant is_still_cutting(game, old game)
+
+    game.act(action_for(key))
+  }
+
+  game.act(action_for(:char('u')))
+  if game.party.history.find_where(serving => serving.division == had) is some(at) {
+    for done in 0..game.party.servings() - 1 - at {
+      invariant is_still_cutting(game, old game) and game.party.is_as_viewed()
+      invariant game.party.in_view == game.party.servings() - done
+
+      game.act(action_for(:char('[')))
+    }
+  } else {
+    game.act(action_for(:char(']')))
   }
 }
