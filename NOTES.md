@@ -19,6 +19,7 @@
 11. No piece ever has fewer slices than `--smallest` asks for, even in the answer shown on giving up.
 12. `--smallest 1` is the same as no option, and both give each seed the game that it had before.
 13. In a window that fits the game, q alone never loses my stars, or an unfinished party's servings.
+14. After only looking back, I can always return to the cuts and plates that I had, for free.
 
 ## Other rules
 - Cuts fall only between slices, and a cut stops `--smallest` slices short of its neighbor or the end.
@@ -40,8 +41,10 @@
   like a remark, and all "content" doesn't win until I serve.
 - After I change a serving's cuts or plates, the heading says which serving the remarks came from.
 - [ and ] lay out the serving before or after the one in view, with its remarks and faces, and u the
-  latest. Past either end they do nothing, even to my changes. The chosen piece, the notebook and the
-  possible tastes stay as they are.
+  latest. Past either end they do nothing, even to my changes, except that ] may lay out the draft.
+  The chosen piece, the notebook and the possible tastes stay as they are.
+- Cuts and plates that match any serving of this party never become the draft. Laying the draft out
+  doesn't use it up. The status line offers it just when ] would lay it out, except on the worksheet.
 - Once a party is over, w, [ and ] do nothing. Each party opens on the remarks, with no servings.
 - A win earns three stars within par, two within twice par, and otherwise one. Servings are unlimited.
 - Giving up earns no stars, and is followed by a new cake for the same party.

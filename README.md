@@ -26,12 +26,16 @@ other cakes than it does without the option.
 | 1 to 5 | Hand the piece to that guest, who swaps with its holder |
 | Enter or Space | Serve |
 | w | Switch between the remarks and the worksheet |
-| [ ] | Bring back an earlier or a later serving, with its cuts, plates and remarks |
+| [ ] | Bring back an earlier or a later serving, with its cuts, plates and remarks. After the latest comes your draft |
 | u | Go back to the latest serving |
 | g, then y | Give up, and see a fair answer |
 | n | Go on, once the party is over |
 | ? | Help |
 | q | Quit. If you have stars, or the party in play has had a serving, it asks for a y first |
+
+When [, ] or u replaces cuts and plates that you haven't served at this party, they're kept as your
+draft, in place of any older one. With the latest serving in view and unchanged, ] lays the draft out
+again. A serving that counts drops it, and so does the end of the party.
 
 Each slice of cake is worth 1 to everyone. Each topping adds 5 for a guest who loves it, 2 if they
 like it, 0 if they don't care and -3 if they hate it.
@@ -51,7 +55,7 @@ Envy and winning:
 - A serving wins exactly when nobody is envious.
 - The whole cake is served, and each guest has one piece of their own.
 - No piece has fewer slices than the game's minimum, which never changes. That holds in every party,
-  in earlier servings and in the answer shown on giving up.
+  in earlier servings, in the draft and in the answer shown on giving up.
 - The cake and the tastes never change during a party, and no action replaces a party in play.
 
 Clues and secrets:
@@ -70,13 +74,16 @@ The worksheet:
 - Each true worth lies within its range, and a guest marked "content" or "envious" is so when served.
 - The possible tastes are exactly those described above. Each range runs from the least to the most
   that they give, and the verdict is "unsure" only if they disagree.
-- It's the same for any two parties with the same cake, cuts, plates and remarks, whatever their secrets.
+- It's the same for any two parties with the same cake, cuts, plates, draft and remarks, whatever
+  their secrets.
 
 Keys:
 - Sliding, choosing, handing over, looking back, undoing and serving do what the table says, and
   nothing else to the party. A slide is stopped just when it would leave too small a piece.
   Serving the same plates twice running counts once.
 - Nothing but serving costs a serving or gets a clue, and earlier servings stay as they were.
+- The draft is kept, laid out and dropped just as described above. After any run of [, ], u and w,
+  the keys can bring back the cuts and plates that you had, without a serving.
 - In play, only w opens the worksheet, and only w and serving shut it. Each party opens with it shut.
 - From any position in play, the arrows, the digits and Enter can make any fair answer that has no
   piece too small, and win with it.
@@ -108,8 +115,9 @@ cuts, but only tested that baking finishes.
   dishes, the knife, the faces, the remarks, the notebook and the final worths against the cake.
   No cell or color changes when a secret taste does, and on a terminal with 16 colors nothing has
   the hue of its background. Colors aren't otherwise checked.
-- How the worksheet and earlier servings are drawn. Tests compare the worksheet on the screen with a
-  slow model's, including the widest ranges at 80 by 24, and run the built game through 500 servings.
+- How the worksheet, earlier servings and the offer of a draft are drawn. Tests compare the worksheet
+  on the screen with a slow model's, including the widest ranges at 80 by 24, and run the built game
+  through 500 servings.
 - Reading the keys, with or without Shift, Ctrl or Alt, what the letters, [, ], Tab and Space stand
   for, that quitting ends the program, small windows and the command line.
 - That `--smallest` reaches the game and shows on the top line, and that without it a seed bakes the

@@ -1,6 +1,6 @@
 // The state of the game, and what the player can do to it. It knows nothing about the screen.
 import random { Rng }
-import ./division { Direction, Smallest }
+import ./division { Direction, Division, Smallest }
 import ./occasion { Occasion }
 import ./party { Party }
 
@@ -122,7 +122,14 @@ spec fn App.has_played(self, before: App, action: Action) -> Bool {
     else => before.shows_worksheet
   }
 
-  if @shows_worksheet != shows_worksheet { return false }
+  is_unserved = every serving in was.history { serving.division != was.division }
+  draft: Division? = match action {
+    :look(_) | :undo if is_unserved and now.division != was.division => was.division
+    :serve if now.servings() > was.servings() => none
+    else => was.draft
+  }
+
+  if @shows_worksheet != shows_worksheet or now.draft != draft { return false }
   @selected == selected and @notice == notice and now.in_view == in_view and match action {
     :slide(direction) => now.is_only_rearranged(was)
       and now.division.is_slid(
@@ -135,6 +142,8 @@ spec fn App.has_played(self, before: App, action: Action) -> Bool {
       now.is_only_rearranged(was) and now.division.is_handed(was.division, before.selected, guest)
     :look(_) if in_view != was.in_view =>
       now.is_only_rearranged(was) and now.division == was.history[in_view - 1].division
+    :look(:right) if was.is_as_served() and was.draft is some(kept) =>
+      now.is_only_rearranged(was) and now.division == kept
     :undo if was.last_serving() is some(serving) =>
       now.is_only_rearranged(was) and now.division == serving.division
     :serve if not was.is_as_served() =>
@@ -227,6 +236,7 @@ fn App.play(edit self, action: Action) {
     :select(direction) => @selected = (@selected + direction.step).floor_mod(guests)
     :slide(direction) => @party.slide(@knife(), direction)
     :hand(guest) => if guest < guests { @party.hand(@selected, guest) }
+    :look(:right) if @party.offers_draft() => @party.lay_out_draft()
     :look(direction) => @party.look_at(@party.in_view + direction.step)
     :toggle_worksheet => @shows_worksheet = not @shows_worksheet
     :undo => @party.undo()

@@ -8,12 +8,12 @@ const page = """
   HOW TO PLAY
   Give each guest a piece, so that nobody would rather have another plate.
   Each serving gets a clue from everyone. Win within par for three stars.
-
     ↑ ↓ Tab  choose a piece              Enter  serve (or Space)
     ← →      slide the knife beside it   u      go back to the latest serving
     1-5      hand it to that guest       [ ]    an earlier or later serving
     h j k l  the same as the arrows      g      give up, and see an answer
     w        worksheet or remarks        q      quit
+  Looking back keeps unserved cuts as a draft. To get it back, press u then ].
 
   WHAT A PIECE IS WORTH
   Each slice of cake is +1 to everyone. Each topping on it is +5 to a guest

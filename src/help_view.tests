@@ -15,5 +15,7 @@ test "the whole help fits the smallest screen, and explains the worksheet and lo
   var game = App.new(1, :tea)
   screen = press(edit game, "?")
   for line in page.lines() { expect screen.contains(line) }
-  for word in [" w ", "[ ]", "content", "envious", "unsure"] { expect screen.contains(word) }
+  for word in [" w ", "[ ]", "draft", "content", "envious", "unsure"] {
+    expect screen.contains(word)
+  }
 }

@@ -30,6 +30,8 @@ pub type Party {
   pub readonly history: List<Serving> = [],
   // The number of the serving whose remarks are shown, from 1. It's 0 until there is one.
   pub readonly in_view: Size = 0,
+  // The last cuts and plates that looking back replaced before they had been served.
+  pub readonly draft: Division? = none,
   pub readonly outcome: Outcome? = none,
 }
   // There's always a fair answer, and the player is cutting the same cake for the same guests.
@@ -39,6 +41,13 @@ pub type Party {
   claim @division.has_no_slivers(@smallest) and @answer.has_no_slivers(@smallest)
   claim every serving in @history { serving.division.has_no_slivers(@smallest) }
   claim @in_view <= @history.size and (@in_view == 0) == @history.is_empty()
+  // A draft can be laid out as it is. It's never been served, and doesn't outlast the party.
+  claim if @draft is some(kept) {
+    @puzzle.fits(kept)
+      and kept.has_no_slivers(@smallest)
+      and @outcome is none
+      and every serving in @history { serving.division != kept }
+  }
   // A party never ends with anyone envious.
   claim if @outcome is not none { @puzzle.is_envy_free(@division) }
   // A fair serving never goes unrewarded, and a win takes one.
@@ -235,12 +244,17 @@ pub fn Party.is_as_viewed(self) -> Bool {
   @serving_in_view()?.division == @division
 }
 
+// The draft comes after the latest serving, but never replaces changes to it.
+pub fn Party.offers_draft(self) -> Bool {
+  @draft is not none and @in_view == @servings() and @is_as_viewed()
+}
+
 // Whether the cake, the tastes and the smallest piece are the same.
 pub spec fn Party.has_puzzle_of(self, other: Party) -> Bool {
   identical(@puzzle, other.puzzle) and @occasion == other.occasion and @smallest == other.smallest
 }
 
-// Whether nothing has changed since `before` but the cuts, the plates and the serving in view.
+// Whether only the cuts, the plates, the draft and the serving in view have changed since `before`.
 pub spec fn Party.is_only_rearranged(self, before: Party) -> Bool {
   @has_puzzle_of(before)
     and @notebook == before.notebook
@@ -271,6 +285,7 @@ pub fn Party.hand(edit self, piece: Size, guest: Size) {
 }
 
 // Brings the serving with this number into view, if there is one, and lays out its cuts and plates.
+// The ones that they replace become the draft, unless they've been served.
 pub fn Party.look_at(edit self, number: Int) {
   require @outcome is none
   claim @is_only_rearranged(old self)
@@ -281,6 +296,7 @@ pub fn Party.look_at(edit self, number: Int) {
   }
 
   if not 1 <= number <= @history.size { return }
+  if not @history.any(serving => serving.division == @division) { @draft = @division }
   @in_view = number
   @division = @history[number - 1].division
 }
@@ -292,6 +308,14 @@ pub fn Party.undo(edit self) {
   claim @division == if @last_serving() is some(serving) { serving.division } else { old @division }
 
   @look_at(@history.size)
+}
+
+// The draft is kept, so it's offered again if the player undoes it by hand.
+pub fn Party.lay_out_draft(edit self) {
+  proved require @offers_draft()
+  claim identical(self, Party { ..old self, division: @division }) and @draft == @division
+
+  @division = @draft else panic("a draft is on offer")
 }
 
 pub fn Party.serve(edit self) {
@@ -315,6 +339,7 @@ pub fn Party.serve(edit self) {
   if remarks.all(said => not said.is_envious) { @outcome = :won }
   @history.push(Serving { division: @division, remarks })
   @in_view = @history.size
+  @draft = none
 }
 
 // Ends the party by laying out a fair answer.
@@ -324,6 +349,7 @@ pub fn Party.give_up(edit self) {
   claim @outcome == :gave_up and @servings() == old @servings()
 
   @division = @answer
+  @draft = none
   @outcome = :gave_up
 }
 
@@ -338,6 +364,7 @@ pub spec fn Party.differs_only_in_secrets(self, other: Party) -> Bool {
     and @notebook == other.notebook
     and @history == other.history
     and @in_view == other.in_view
+    and @draft == other.draft
 }
 
 // Nothing that a party in play gives out depends on a secret. A new method for the screen belongs
@@ -347,7 +374,7 @@ pub proof fn secrets_are_kept(one: Party, other: Party) {
   claim one.cake() == other.cake() and one.menu() == other.menu()
   claim one.servings() == other.servings() and one.serving_in_view() == other.serving_in_view()
   claim one.is_as_served() == other.is_as_served() and one.is_as_viewed() == other.is_as_viewed()
-  claim one.revealed() == other.revealed()
+  claim one.offers_draft() == other.offers_draft() and one.revealed() == other.revealed()
   claim every guest in 0..one.division.guests() {
     every topping: Topping {
       one.known_feeling(guest, topping) == other.known_feeling(guest, topping)

@@ -133,6 +133,7 @@ fn status(game: App) -> Text {
 
   if current.outcome == :won { return congratulations(game) }
   if game.shows_worksheet { return worksheet_caption(current) }
+  if current.offers_draft() { return "Press ] for the cuts that you haven't served." }
 
   serving = current.serving_in_view()
     else return "Their tastes are secret. Serve the cake to hear what they think."

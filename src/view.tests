@@ -189,7 +189,10 @@ test "old remarks are marked as old until the change is undone" {
   served = press(edit game, "\r")
   changed = press(edit game, "l2")
   expect changed.contains("before your changes") and changed.count("(o.o)") == 3
-  expect press(edit game, "u") == served
+  expect press(edit game, "u") == served.replace(
+    "3 guests want another plate. Slide a cut or swap some pieces.",
+    "Press ] for the cuts that you haven't served.",
+  )
 }
 
 test "an earlier serving comes back with its cuts and remarks, and the notebook keeps the rest" {

@@ -119,6 +119,11 @@ pub fn look_back_and_return(edit game: App, looks: [Key]) {
   for key in looks {
     invariant is_still_cutting(game, old game)
 
+    // Unless they've been served, they're still laid out, or they're the draft behind a serving.
+    invariant game.party.history.any(serving => serving.division == had)
+      or game.party.division == had
+      or (game.party.draft == had and game.party.is_as_viewed())
+
     game.act(action_for(key))
   }
 
