@@ -1,0 +1,34 @@
+// Games that share a seed get the same cakes.
+import ./app { App }
+import ./cake { Topping }
+import ./player { down, left, peek, press, right, win }
+
+// Counts the cherries, frosting, nuts, chocolate, lemon and mint on the whole cake.
+fn toppings(game: App) -> List<Int> {
+  Topping.all.map(topping => Int(cake.amount(game.party.cake(), topping)))
+}
+
+test "Sunday Lunch has the same cakes, however I reach it" {
+  var direct = App.new(11, :lunch), game = App.new(11, :tea)
+  _ = press(edit game, each("", "gyn{right}") + "{right}{right}\rn")
+  expect game.party.occasion == :lunch and toppings(direct) == [0, 0, 7, 7, 5, 0]
+  expect toppings(game) == toppings(direct) and peek(game) == peek(direct)
+
+  _ = press(edit direct, "gyn")
+  _ = press(edit game, "gyn")
+  expect toppings(game) == [7, 0, 7, 0, 3, 0] and peek(game) == peek(direct)
+}
+
+test "the weddings come in the same order, whether I win them or give up" {
+  var game = App.new(1, :reunion, smallest: 3)
+  keys = "{down}{left}4{down}{left}{left}2{down}{left}{left}5\r"
+  expect press(edit game, keys).contains("No envy")
+
+  _ = press(edit game, "n")
+  expect toppings(game) == [6, 6, 6, 6, 8, 9]
+  expect peek(game) == peek(App.new(1, :wedding, smallest: 3))
+
+  if each(false, true) { win(edit game) } else { _ = press(edit game, "gy") }
+  _ = press(edit game, "n")
+  expect toppings(game) == [6, 8, 8, 6, 5, 4]
+}
