@@ -1,6 +1,11 @@
 // Games that share a seed get the same cakes.
+import random
 import ./app { App }
+import ./bakery
 import ./cake { Topping }
+import ./division { Smallest }
+import ./occasion { Occasion }
+import ./party { Outcome }
 import ./player { down, left, peek, press, right, win }
 
 // Counts the cherries, frosting, nuts, chocolate, lemon and mint on the whole cake.
@@ -31,4 +36,28 @@ test "the weddings come in the same order, whether I win them or give up" {
   if each(false, true) { win(edit game) } else { _ = press(edit game, "gy") }
   _ = press(edit game, "n")
   expect toppings(game) == [6, 8, 8, 6, 5, 4]
+}
+
+// How many cakes the player gives up on before each win.
+type GiveUps = Int where 0 <= it <= 2
+type Route = List<GiveUps> where 2 <= it.size <= 8
+
+test "a party's cakes are those that the seed bakes for it alone, in order, in any game" (
+  seed: u64,
+  first: Occasion,
+  smallest: Smallest,
+  route: Route,
+) {
+  set_time_limit(120s)
+  var game = App.new(seed, first, smallest), generators = Occasion.all.map(_ => random.new(seed))
+  for give_ups in route {
+    for attempt in 0..=give_ups {
+      current = game.party.occasion
+      (expected, _) = bakery.bake(current, smallest, edit generators[Int(current)])
+      expect peek(game) == expected
+
+      if attempt < give_ups { _ = press(edit game, "\rgy") } else { win(edit game) }
+      _ = press(edit game, "n")
+    }
+  }
 }
