@@ -1,8 +1,7 @@
 # Notes
 
 ## Open questions
-- Should `--smallest` keep a seed's cakes? It can't always: nearly half of the usual wedding cakes have
-  no fair answer with 3 slices in each piece. Rule 1 comes first, so those are passed over.
+None.
 
 ## Rules that must always hold
 1. Every cake has a fair answer, and I can reach it with the keys, whatever `--smallest` is.
@@ -17,9 +16,11 @@
 9. The worksheet tells me nothing that I couldn't have worked out from what I've seen and heard.
 10. Looking at the worksheet or at an earlier serving never costs a serving, and never gets a new clue.
 11. No piece ever has fewer slices than `--smallest` asks for, even in the answer shown on giving up.
-12. `--smallest 1` is the same as no option, and both give each seed the game that it had before.
+12. `--smallest 1` is the same as no option, and both give each seed the cakes that it has always had
+    at the party that the game starts at.
 13. In a window that fits the game, q alone never loses my stars, or an unfinished party's servings.
 14. After only looking back, I can always return to the cuts and plates that I had, for free.
+15. Two games with the same seed and `--smallest` get the same cakes at each party, in the same order.
 
 ## Other rules
 - Cuts fall only between slices, and a cut stops `--smallest` slices short of its neighbor or the end.

@@ -14,6 +14,9 @@ It needs a terminal of at least 80 by 24.
     tmp/main --party 2 --seed 11    # choose the party, and get the same cake each time
     tmp/main --smallest 2           # no slivers: every piece has at least 2 slices
 
+Games with the same `--seed` and `--smallest` get the same cakes and tastes at each party, in the same
+order, wherever they start and however often they give up.
+
 `--smallest` is the fewest slices that a piece may have: 1, 2 or 3, and 1 by default. It lasts for
 the whole game, and the top line shows "Min 2" or "Min 3". A slide that would leave a smaller piece
 does nothing. A cake that can't be shared fairly under that rule is passed over, so a seed may give
@@ -121,7 +124,8 @@ cuts, but only tested that baking finishes.
 - Reading the keys, with or without Shift, Ctrl or Alt, what the letters, [, ], Tab and Space stand
   for, that quitting ends the program, small windows and the command line.
 - That `--smallest` reaches the game and shows on the top line, and that without it a seed bakes the
-  cakes that it did before.
+  cakes that it always has for the party that a game starts at.
+- That a party's cakes are the same however you reach it, on generated seeds and routes.
 - That a cake has its party's toppings, likes and hates.
 - A simulated player who knows only the notebook wins every kind of party, within par on average,
   at each `--smallest`.

@@ -22,6 +22,8 @@ pub type Action =
 pub type Notice = help | give_up_question | quit_question
 
 pub type App {
+  seed: u64,
+  // Bakes this occasion's cakes.
   rng: Rng,
   pub readonly party: Party,
   // The piece that the player is working on.
@@ -53,11 +55,13 @@ pub fn App.new(seed: u64, first: Occasion, smallest: Smallest = 1) -> App {
 
   var rng = random.new(seed)
   opening = Party.new(first, smallest, edit rng)
-  App.of(opening, rng)
+  App.of(opening, seed, rng)
 }
 
-// Starts a game at this party. `rng` bakes the later cakes.
-pub fn App.of(take opening: Party, take rng: Rng) -> App { App { rng, party: opening } }
+// Starts a game at this party. `rng` bakes its later cakes, and `seed` those of later occasions.
+pub fn App.of(take opening: Party, seed: u64, take rng: Rng) -> App {
+  App { seed, rng, party: opening }
+}
 
 // The knife is in the cut on the selected piece's right. The last piece only has one on its left.
 pub fn App.knife(self) -> Size { min(@selected + 1, @party.division.guests() - 1) }
@@ -82,8 +86,12 @@ pub fn App.next_occasion(self) -> Occasion {
 fn App.start_next_party(edit self) {
   proved require @party.outcome is not none
 
+  // Each occasion starts again from the seed, so its cakes don't depend on how it was reached.
+  next = @next_occasion()
+  if next != @party.occasion { @rng = random.new(@seed) }
+
   @earlier_stars = @total_stars()
-  @party = Party.new(@next_occasion(), @party.smallest, edit @rng)
+  @party = Party.new(next, @party.smallest, edit @rng)
   @selected = 0
   @shows_worksheet = false
 }

@@ -337,7 +337,7 @@ test "the widest ranges fit 80 by 24, on a wedding cake with a topping in every 
   }
 
   opening = Party.of(:wedding, 1, secrets, solver.fair_answers(secrets)[0])
-  var game = App.of(opening, random.new(0))
+  var game = App.of(opening, 0, random.new(0))
 
   // This leaves 15 slices in the last piece. Then they pass through each of the others.
   _ = press(edit game, "w" + ("h".repeat(19) + "j").repeat(4))

@@ -5,7 +5,6 @@ import ./bakery
 import ./cake { Topping }
 import ./division { Smallest }
 import ./occasion { Occasion }
-import ./party { Outcome }
 import ./player { down, left, peek, press, right, win }
 
 // Counts the cherries, frosting, nuts, chocolate, lemon and mint on the whole cake.

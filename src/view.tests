@@ -470,7 +470,7 @@ fn twins(game: App) -> List<App> {
       var twin = copy secrets
       twin.guests[guest] = altered(eater, game.party.menu(), at)
       answer = solver.fair_answers(twin).last() else continue
-      games.push(App.of(Party.of(game.party.occasion, 1, twin, answer), random.new(0)))
+      games.push(App.of(Party.of(game.party.occasion, 1, twin, answer), 0, random.new(0)))
     }
   }
 
