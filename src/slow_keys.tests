@@ -1,7 +1,7 @@
 // On a slow link, an arrow's Esc can arrive well before its [ and its letter.
 import extra/term_ui as ui
 import ./app { App }
-import ./player { press, right }
+import ./player { down, left, press, right, up }
 import ./samples { sizes }
 import ./view
 
@@ -23,4 +23,43 @@ test "an arrow that arrives in parts isn't a [, but a [ after it or after the he
   var game = App.new(11, :lunch)
   _ = press(edit game, "\r{right}\r{right}")
   expect press_slowly(edit game, parts).contains(heading) and sizes(game.party.division) == expected
+}
+
+// It has enough servings for each [ to show, and changes that haven't been served.
+fn busy_game() -> App {
+  var game = App.new(11, :lunch)
+  _ = press(edit game, "\r2\r1\r2\r1\r{right}")
+  game
+}
+
+test "any arrow that's split anywhere changes nothing, however often it comes" {
+  (arrow, at) = (each(up, down, left, right), each(1..=2))
+  var game = busy_game()
+  before = press(edit game, "")
+  expect press_slowly(edit game, [arrow[..at], arrow[at..], arrow[..at], arrow[at..]]) == before
+}
+
+// The last three are a key that means nothing, Shift-Tab and Ctrl-L.
+const keys: List<Text> = [escape, "[", "]", right, "?", "g", "q", "C", "\x1b[Z", "\x0c"]
+
+test "an Esc that closes nothing cancels a [ just after it, and no other key" {
+  set_time_limit(120s)
+  (start, first) = (busy_game(), each(keys))
+  for second in keys {
+    for third in keys {
+      typed: List<Str> = [first, second, third, "["]
+
+      // This game is given only the keys that should count.
+      var expected = copy start, is_stray = false
+      for key in typed {
+        is_canceled = is_stray and key == "["
+        is_stray = key == escape and expected.notice is none
+        if not is_stray and not is_canceled { _ = press(edit expected, key) }
+      }
+
+      var game = copy start
+      expect (typed, press_slowly(edit game, typed)) == (typed, press(edit expected, ""))
+      expect game.party == expected.party
+    }
+  }
 }
