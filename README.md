@@ -40,6 +40,10 @@ When [, ] or u replaces cuts and plates that you haven't served at this party, t
 draft, in place of any older one. With the latest serving in view and unchanged, ] lays the draft out
 again. A serving that counts drops it, and so does the end of the party.
 
+On a slow link, an arrow can arrive as an Esc and then a [ and a letter. So a [ does nothing just after
+an Esc that closed neither the help nor a question. Such an arrow is lost, and other keys that arrive
+in parts may still be misread.
+
 Each slice of cake is worth 1 to everyone. Each topping adds 5 for a guest who loves it, 2 if they
 like it, 0 if they don't care and -3 if they hate it.
 
@@ -122,7 +126,7 @@ cuts, but only tested that baking finishes.
   on the screen with a slow model's, including the widest ranges at 80 by 24, and run the built game
   through 500 servings.
 - Reading the keys, with or without Shift, Ctrl or Alt, what the letters, [, ], Tab and Space stand
-  for, that quitting ends the program, small windows and the command line.
+  for, the [ after an Esc, that quitting ends the program, small windows and the command line.
 - That `--smallest` reaches the game and shows on the top line, and that without it a seed bakes the
   cakes that it always has for the party that a game starts at.
 - That a party's cakes are the same however you reach it, on generated seeds and routes.

@@ -63,3 +63,16 @@ test "an Esc that closes nothing cancels a [ just after it, and no other key" {
     }
   }
 }
+
+test "the key before a [ is remembered through a wait, a redraw and too small a window" {
+  var game = busy_game(), session = ui.Session.new((80, 24))
+  between = each("", "x")
+  for (columns, part) in [(each(80, 40), escape), (each(80, 40), between), (80, "[")] {
+    session.resize((columns, 24))
+    session.advance(1m)
+    session.send_keys(part)
+    _ = session.render((edit provider) => with ui.View = edit provider { view.show(edit game) })
+  }
+
+  expect game.party.in_view == if between.is_empty() { 5 } else { 4 }
+}

@@ -1,6 +1,7 @@
 // How the screen is laid out, and what each key does.
 part proofs/keys
 
+import bytes { encode_to, try_decode }
 import extra/term_ui as ui
 import extra/tui { Frame, Key }
 import ./app { Action, App }
@@ -44,7 +45,9 @@ table action_for(key: Key) -> Action? {
 
 pub fn show(edit game: App) {
   ui.with_size((columns, rows) => {
-    if columns < min_columns or rows < min_rows {
+    fits = columns >= min_columns and rows >= min_rows
+    drop_bracket_after_escape(is_notice_shown: fits and game.notice is not none)
+    if not fits {
       // There's no room to ask first.
       if ui.is_pressed(:char('q')) { ui.quit() }
       return ui.text(
@@ -70,6 +73,20 @@ pub fn show(edit game: App) {
     if game.party.outcome == :won { _ = ui.every("confetti", decorations.confetti_beat) }
     time = ui.elapsed()
     ui.canvas((edit frame) => draw(edit frame, game, time))
+  })
+}
+
+// On a slow link, an arrow can arrive as Esc, [ and a letter. So a [ does nothing after a stray
+// Esc, which is one that closed no notice. This has to come before the other handlers, to see every
+// key.
+fn drop_bracket_after_escape(is_notice_shown: Bool) {
+  ui.with_state("keys", "escape", false, try_decode<Bool>, encode_to<Bool>, (edit was_stray) => {
+    ui.intercept_keys(event => {
+      :key(key, _) = event else return false
+      is_dropped = was_stray and key == :char('[')
+      was_stray = key == :escape and not is_notice_shown
+      is_dropped
+    })
   })
 }
 
