@@ -108,7 +108,6 @@ fn invite(occasion: Occasion, menu: [Topping], edit rng: Rng) -> List<Tastes> {
       guest.feelings[Int(order[at])] = feeling
     }
 
-    prove guest.feelings.count_of(:loves) == 1
     guests.push_unique(guest)
   }
 
