@@ -140,6 +140,7 @@ pub spec fn Party.is_fresh(self) -> Bool {
     and @division.is_even()
     and @outcome is none
     and @history.is_empty()
+    and @draft is none
     and every notes in @notebook {
       every topping: Topping { notes.feeling(topping) is none }
     }

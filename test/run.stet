@@ -91,5 +91,6 @@ fn main() {
     long_party += [("l", "Worksheet for the cake"), ("[", "Worksheet for serving {number} of 500")]
   }
 
-  play(7, 5, none, (80, 24), long_party + [("u\r", "Serving 500 of 500")] + quit_with_yes)
+  long_party += [("u\r", "Serving 500 of 500"), ("]", "Serving 500 of 500, before your changes")]
+  play(7, 5, none, (80, 24), long_party + quit_with_yes)
 }
