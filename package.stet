@@ -5,5 +5,5 @@ limits src/main.stet
   may run nothing
   // The screen may only ask what `party.secrets_are_kept` and `app.secrets_are_kept` cover, and may
   // only change the game by `act`.
-  only src/app may use src/party.stet except src/party.Party.cake, src/party.Party.menu, src/party.Party.servings, src/party.Party.serving_in_view, src/party.Party.is_as_viewed, src/party.Party.offers_draft, src/party.Party.revealed, src/party.Party.known_feeling, src/party.Party.worksheet_entry
+  only src/app may use src/party.stet except src/party.Party.cake, src/party.Party.menu, src/party.Party.servings, src/party.Party.serving_in_view, src/party.Party.matches_serving_in_view, src/party.Party.offers_draft, src/party.Party.revealed, src/party.Party.known_feeling, src/party.Party.worksheet_entry
   only src/main may use src/app.stet except src/app.App.act, src/app.App.knife, src/app.App.party_stars, src/app.App.total_stars, src/app.App.next_occasion

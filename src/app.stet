@@ -150,12 +150,13 @@ spec fn App.has_played(self, before: App, action: Action) -> Bool {
       now.is_only_rearranged(was) and now.division.is_handed(was.division, before.selected, guest)
     :look(_) if in_view != was.in_view =>
       now.is_only_rearranged(was) and now.division == was.history[in_view - 1].division
-    :look(:right) if was.is_as_served() and was.draft is some(kept) =>
+    :look(:right) if was.matches_latest_serving() and was.draft is some(kept) =>
       now.is_only_rearranged(was) and now.division == kept
     :undo if was.last_serving() is some(serving) =>
       now.is_only_rearranged(was) and now.division == serving.division
-    :serve if not was.is_as_served() =>
-      now.division == was.division and now.is_as_served() and now.servings() == was.servings() + 1
+    :serve if not was.matches_latest_serving() => now.division == was.division
+      and now.matches_latest_serving()
+      and now.servings() == was.servings() + 1
     :serve => now.is_only_rearranged(was) and now.division == was.division
     else => identical(now, was)
   }
@@ -250,7 +251,7 @@ fn App.play(edit self, action: Action) {
     :undo => @party.undo()
     :serve => {
       // A key that bounces or is held down mustn't cost a serving. It only shows the latest again.
-      if @party.is_as_served() { @party.undo() } else { @party.serve() }
+      if @party.matches_latest_serving() { @party.undo() } else { @party.serve() }
       @shows_worksheet = false
     }
     :ask_to_give_up => @notice = :give_up_question

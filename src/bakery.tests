@@ -72,7 +72,7 @@ fn fingerprint(occasion: Occasion) -> Text {
   codec.hex(sha256.sha256(baked)[..4])
 }
 
-test "each seed bakes the cakes that it did before there was a --smallest" {
+test "a seed always bakes the same cakes, tastes and answers" {
   set_time_limit(120s)
   expect Occasion.all.map(occasion => fingerprint(occasion))
     == ["8d67710a", "1d54d5c5", "3c4b53d8", "e0b04f70", "751b73cc", "0b046c4e", "4879e7b4"]

@@ -135,7 +135,7 @@ fn draw_plates(edit frame: Frame, game: App, edges: [Int], row: Int, shape: Shap
 fn face(current: Party, guest: Size) -> Str {
   if current.outcome is not none { return "(^u^)" }
   serving = current.serving_in_view() else return "(o.o)"
-  if not current.is_as_viewed() { return "(o.o)" }
+  if not current.matches_serving_in_view() { return "(o.o)" }
 
   said = serving.remarks[guest]
   plates = serving.division.plates

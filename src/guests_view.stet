@@ -64,7 +64,7 @@ fn heading(current: Party) -> Text {
   if current.servings() == 0 { return "Nobody has had a taste yet." }
 
   serving = "Serving {current.in_view} of {current.servings()}"
-  if not current.is_as_viewed() { return "{serving}, before your changes:" }
+  if not current.matches_serving_in_view() { return "{serving}, before your changes:" }
   "{serving}. The guests {if current.in_view == current.servings() { "say" } else { "said" }}:"
 }
 
@@ -80,8 +80,8 @@ fn draw_remark(edit frame: Frame, row: Int, current: Party, guest: Size) {
     frame.put(1, row + 1, "✓ content", ink(paint.green))
   }
 
-  style = ink(if current.is_as_viewed() { paint.chalk } else { paint.gray })
-  frame.put(speech_column, row, speech.verdict(relative, said), style)
+  style = ink(if current.matches_serving_in_view() { paint.chalk } else { paint.gray })
+  frame.put(speech_column, row, speech.complaint_or_thanks(relative, said), style)
   frame.put(speech_column, row + 1, speech.reason(said), style)
 }
 

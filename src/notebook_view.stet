@@ -46,7 +46,7 @@ pub fn draw_legend(edit frame: Frame, row: Int, current: Party) {
   }
 }
 
-pub fn signed(points: Int) -> Text {
+fn signed(points: Int) -> Text {
   if points > 0 { "+{points}" } else { "{points}".pad_start(2) }
 }
 

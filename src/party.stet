@@ -229,7 +229,7 @@ pub fn Party.worksheet_entry(self, guest: Size) -> worksheet.Entry {
 }
 
 // Whether the cuts and plates are those of the latest serving.
-pub fn Party.is_as_served(self) -> Bool {
+pub fn Party.matches_latest_serving(self) -> Bool {
   claim result
     == (@last_serving() is some(serving)
       and serving.division.edges == @division.edges
@@ -239,7 +239,7 @@ pub fn Party.is_as_served(self) -> Bool {
 }
 
 // Whether the remarks in view are about the cake as it stands.
-pub fn Party.is_as_viewed(self) -> Bool {
+pub fn Party.matches_serving_in_view(self) -> Bool {
   claim result == (@in_view > 0 and @history[@in_view - 1].division == @division)
 
   @serving_in_view()?.division == @division
@@ -247,7 +247,7 @@ pub fn Party.is_as_viewed(self) -> Bool {
 
 // The draft comes after the latest serving, but never replaces changes to it.
 pub fn Party.offers_draft(self) -> Bool {
-  @draft is not none and @in_view == @servings() and @is_as_viewed()
+  @draft is not none and @in_view == @servings() and @matches_serving_in_view()
 }
 
 // Whether the cake, the tastes and the smallest piece are the same.
@@ -324,7 +324,9 @@ pub fn Party.serve(edit self) {
 
   // Any fair answer wins, and nothing else does.
   claim if @puzzle.is_envy_free(@division) { @outcome == :won } else { @outcome is none }
-  claim @division == old @division and @is_as_served() and @servings() == old @servings() + 1
+  claim @division == old @division
+    and @matches_latest_serving()
+    and @servings() == old @servings() + 1
   claim @in_view == @history.size
 
   remarks = List.filled_by(@notebook.size, guest => {
@@ -374,7 +376,8 @@ pub proof fn secrets_are_kept(one: Party, other: Party) {
   require one.differs_only_in_secrets(other)
   claim one.cake() == other.cake() and one.menu() == other.menu()
   claim one.servings() == other.servings() and one.serving_in_view() == other.serving_in_view()
-  claim one.is_as_served() == other.is_as_served() and one.is_as_viewed() == other.is_as_viewed()
+  claim one.matches_latest_serving() == other.matches_latest_serving()
+    and one.matches_serving_in_view() == other.matches_serving_in_view()
   claim one.offers_draft() == other.offers_draft() and one.revealed() == other.revealed()
   claim every guest in 0..one.division.guests() {
     every topping: Topping {

@@ -50,7 +50,7 @@ test "undo goes back to the last serving" {
   party.serve()
   party.slide(2, :right)
   party.hand(0, 1)
-  expect not party.is_as_served()
+  expect not party.matches_latest_serving()
   party.undo()
   expect party.division == family_party().division
 }

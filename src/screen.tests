@@ -171,9 +171,9 @@ fn Dish.worth(self, eater: Tastes) -> Int {
 fn check_remark(screen: Screen, guest: Int, eater: Tastes) -> Int? {
   row = screen.guest_row(guest)
   left = screen.column_of(row, names[guest]) else panic("that row has their name")
-  verdict = screen.text(row, left + names[guest].size, left + 48)
+  spoken = screen.text(row, left + names[guest].size, left + 48)
   clue = screen.text(row + 1, left + 8, left + 48)
-  other = names.find_where(name => verdict.contains(name)) else panic("they named nobody")
+  other = names.find_where(name => spoken.contains(name)) else panic("they named nobody")
   (own, theirs) = (screen.dish_of(guest), screen.dish_of(other))
 
   best = screen.dishes().map(dish => dish.worth(eater)).max()
@@ -183,7 +183,7 @@ fn check_remark(screen: Screen, guest: Int, eater: Tastes) -> Int? {
   expect screen.text(row + 1, 0, left + 8) == if is_envious { "✗ envious" } else { "✓ content" }
 
   complaints = ["rather have", "I want", "I'd prefer", "must have"]
-  expect complaints.any(words => verdict.contains(words)) == is_envious
+  expect complaints.any(words => spoken.contains(words)) == is_envious
   expect screen.face(guest)
     == if not is_envious { "(^u^)" } else if theirs.left < own.left { "(<_<)" } else { "(>_>)" }
 
@@ -266,7 +266,7 @@ test "each earlier serving is laid out with the words and faces that it had" {
   secrets = peek(game)
   while served.size < 5 {
     _ = press(edit game, some_moves(edit rng))
-    if secrets.is_fair(game.party.division) or game.party.is_as_served() { continue }
+    if secrets.is_fair(game.party.division) or game.party.matches_latest_serving() { continue }
     screen = screen_after(edit game, "\r", size)
     served.push((game.party.division, screen))
   }

@@ -13,7 +13,7 @@ pub table noun(topping: Topping) -> Str {
 }
 
 // Whether they're content, or else whose plate they want.
-pub fn verdict(speaker: Relative, said: Remark) -> Text {
+pub fn complaint_or_thanks(speaker: Relative, said: Remark) -> Text {
   other = family.seated(said.other).title
   if said.is_envious { complaint(speaker, other) } else { thanks(speaker, other) }
 }

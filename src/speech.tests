@@ -14,17 +14,22 @@ test "the words say what the clue does" {
   expect reason(content(:tie)) == "The two are just as good to me."
 }
 
-test "a verdict names the other plate's owner" {
-  expect verdict(:grandpa, envious(:bigger)) == "Hmph. I'd rather have Mia's."
-  expect verdict(:grandpa, content(:bigger)) == "This'll do. No need for Mia's."
-  expect verdict(each(Relative.all), each(envious(:bigger), content(:tie))).contains("Mia")
+test "complaints and thanks name the other plate's owner" {
+  expect complaint_or_thanks(:grandpa, envious(:bigger)) == "Hmph. I'd rather have Mia's."
+  expect complaint_or_thanks(:grandpa, content(:bigger)) == "This'll do. No need for Mia's."
+  expect complaint_or_thanks(each(Relative.all), each(envious(:bigger), content(:tie)))
+    .contains("Mia")
 }
 
 test "everyone complains when they're envious, and gives thanks when they aren't" {
   (other, name): (Size, Str) =
     each((0, "Grandpa"), (1, "Mia"), (2, "Nana"), (3, "Theo"), (4, "Auntie"))
-  complaints =
-    Relative.all.map(speaker => verdict(speaker, Remark { is_envious: true, other, clue: :bigger }))
+  complaints = Relative.all.map(speaker => complaint_or_thanks(speaker, Remark {
+    is_envious: true,
+    other,
+    clue: :bigger,
+  }))
+
   expect complaints == [
     "Hmph. I'd rather have {name}'s.",
     "No fair! I want {name}'s!",
@@ -33,7 +38,7 @@ test "everyone complains when they're envious, and gives thanks when they aren't
     "Darling, I simply must have {name}'s.",
   ]
 
-  praise = Relative.all.map(speaker => verdict(speaker, Remark {
+  praise = Relative.all.map(speaker => complaint_or_thanks(speaker, Remark {
     is_envious: false,
     other,
     clue: :bigger,

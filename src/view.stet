@@ -154,7 +154,7 @@ fn status(game: App) -> Text {
 
   serving = current.serving_in_view()
     else return "Their tastes are secret. Serve the cake to hear what they think."
-  if not current.is_as_viewed() { return "Serve again when you're ready." }
+  if not current.matches_serving_in_view() { return "Serve again when you're ready." }
 
   envious = serving.remarks.count(said => said.is_envious)
   if current.in_view < current.servings() {
@@ -172,7 +172,7 @@ fn status(game: App) -> Text {
 }
 
 fn worksheet_caption(current: Party) -> Text {
-  subject = if current.is_as_viewed() {
+  subject = if current.matches_serving_in_view() {
     "serving {current.in_view} of {current.servings()}"
   } else {
     "the cake as it stands"

@@ -171,7 +171,7 @@ test "serving shows every guest's remark in full" {
   screen = press(edit game, "\r")
   serving = game.party.last_serving() else panic("it was just served")
   for guest, said in serving.remarks {
-    expect screen.contains(speech.verdict(family.seated(guest), said))
+    expect screen.contains(speech.complaint_or_thanks(family.seated(guest), said))
     expect screen.contains(speech.reason(said))
   }
 

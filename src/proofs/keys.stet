@@ -122,7 +122,7 @@ pub fn look_back_and_return(edit game: App, looks: [Key]) {
     // Unless they've been served, they're still laid out, or they're the draft behind a serving.
     invariant game.party.history.any(serving => serving.division == had)
       or game.party.division == had
-      or (game.party.draft == had and game.party.is_as_viewed())
+      or (game.party.draft == had and game.party.matches_serving_in_view())
 
     game.act(action_for(key))
   }
@@ -130,7 +130,7 @@ pub fn look_back_and_return(edit game: App, looks: [Key]) {
   game.act(action_for(:char('u')))
   if game.party.history.find_where(serving => serving.division == had) is some(at) {
     for done in 0..game.party.servings() - 1 - at {
-      invariant is_still_cutting(game, old game) and game.party.is_as_viewed()
+      invariant is_still_cutting(game, old game) and game.party.matches_serving_in_view()
       invariant game.party.in_view == game.party.servings() - done
 
       game.act(action_for(:char('[')))
