@@ -1,8 +1,6 @@
 // A terminal such as TERM=xterm, screen or linux gets the nearest of its 16 colors.
 import ./app { App }
-import ./player { frame_after, peek }
-import ./solver
-import ./view
+import ./player { frame_after, win }
 
 // The style that such a terminal ends up with.
 fn in_16_colors(style: Style) -> Style {
@@ -41,7 +39,7 @@ test "all that's drawn stands out from its background in 16 colors" {
     lost.extend(lost_in_16_colors(frame_after(edit game, keys, size)))
   }
 
-  view.key_in_and_win(edit game, solver.fair_answers(peek(game))[0])
+  win(edit game)
   lost.extend(lost_in_16_colors(frame_after(edit game, "", size)))
   expect lost.keys() == []
 }

@@ -1,14 +1,6 @@
-import ./samples { cake_of, divided, model_envious, tastes_of }
+import ./samples { divided, family, model_envious }
 
 type Move = slide(u8, Direction) | hand(u8, u8) | undo | serve
-
-// One guest loves cherries, another frosting, and Grandpa loves lemon and can't stand nuts.
-fn family() -> Puzzle {
-  Puzzle {
-    cake: cake_of("cc c fn fn l ."),
-    guests: [tastes_of(loves: "c"), tastes_of(loves: "f"), tastes_of(loves: "l", hates: "n")],
-  }
-}
 
 // It starts with Grandpa holding the nuts.
 fn family_party() -> Party {

@@ -22,8 +22,13 @@ test "guests judge by their own tastes" {
   swapped = divided([0, 2, 4, 6], [0, 2, 1])
   expect family().envied(swapped, 0) is none
   expect family().envied(swapped, 1) == 2
-  expect family().envied(swapped, 2) == 0
+  expect family().envied(swapped, 2) == 1
   expect not family().is_fair(swapped)
+}
+
+test "of two plates that tie for best, a guest wants the first" {
+  no_lemon = Puzzle { ..family(), cake: cake_of("cc c fn fn . .") }
+  expect no_lemon.envied(divided([0, 2, 4, 6], [0, 2, 1]), 2) == 0
 }
 
 test "it isn't fair to leave some of the cake" {

@@ -60,11 +60,11 @@ pub fn sizes(division: Division) -> List<Int> {
   )
 }
 
-// One guest loves cherries, another wants frosting, and Grandpa can't stand nuts.
+// One guest loves cherries, another frosting, and Grandpa loves lemon and can't stand nuts.
 pub fn family() -> Puzzle {
   Puzzle {
-    cake: cake_of("cc c fn fn . ."),
-    guests: [tastes_of(loves: "c"), tastes_of(likes: "f"), tastes_of(hates: "n")],
+    cake: cake_of("cc c fn fn l ."),
+    guests: [tastes_of(loves: "c"), tastes_of(loves: "f"), tastes_of(loves: "l", hates: "n")],
   }
 }
 

@@ -1,18 +1,10 @@
 // On a slow link, an arrow's Esc can arrive well before its [ and its letter.
 import extra/term_ui as ui
 import ./app { App }
-import ./player { down, left, press, right, up }
+import ./player { down, left, press, press_slowly, render, right, up }
 import ./samples { sizes }
-import ./view
 
 const escape = "\x1b"
-
-// Each part arrives after a pause, so it's read without the next. Returns the text on the screen.
-fn press_slowly(edit game: App, parts: [Str]) -> Text {
-  var session = ui.Session.new((80, 24))
-  for part in parts { session.send_keys(part) }
-  session.render((edit provider) => with ui.View = edit provider { view.show(edit game) }).text()
-}
 
 test "an arrow that arrives in parts isn't a [, but a [ after it or after the help is" {
   (parts, expected, heading): (List<Str>, List<Int>, Str) = each(
@@ -71,7 +63,7 @@ test "the key before a [ is remembered through a wait, a redraw and too small a 
     session.resize((columns, 24))
     session.advance(1m)
     session.send_keys(part)
-    _ = session.render((edit provider) => with ui.View = edit provider { view.show(edit game) })
+    _ = render(edit session, edit game)
   }
 
   expect game.party.in_view == if between.is_empty() { 5 } else { 4 }

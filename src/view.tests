@@ -5,7 +5,8 @@ import ./division { Smallest }
 import ./family
 import ./occasion { Occasion }
 import ./player {
-  allowed_answers, down, frame_after, left, peek, press, quits_at, right, sizes_after, up,
+  allowed_answers, arrange, arrange_to_win, down, frame_after, left, peek, press, quits_at, render,
+  right, sizes_after, up,
 }
 import ./samples { model_worth, sizes }
 import ./solver
@@ -62,7 +63,7 @@ test "every party can be won without slivers, and giving up doesn't show one" {
     expect game.party.revealed() is some(secrets) and secrets.is_fair(game.party.division)
     expect sizes_after(edit game, "n" + left.repeat(9))[0] == smallest
 
-    arrange(edit game, allowed_answers(game)[0])
+    arrange_to_win(edit game)
     expect game.party.occasion == occasion and press(edit game, "\r").contains("No envy")
     _ = press(edit game, "n")
   }
@@ -300,20 +301,11 @@ test "the toppings drawn on a piece are the ones that count, at any width" {
   expect piece == 5
 }
 
-// Lays the cake out by keys alone. A cut may be blocked until its neighbors have moved.
-fn arrange(edit game: App, target: Division) {
-  for _ in 0..target.guests() * target.guests() {
-    distance = target.edges[game.knife()] - game.party.division.edges[game.knife()]
-    slides = (if distance < 0 { left } else { right }).repeat(distance.abs())
-    _ = press(edit game, "{slides}{target.holder(game.selected) + 1}{down}")
-  }
-}
-
 test "any fair answer can be keyed in, wins, and reveals what each piece is worth to everyone" {
   set_time_limit(120s)
   start = App.new(7, each(Occasion.all))
   secrets = peek(start)
-  for answer in solver.fair_answers(secrets) {
+  for answer in allowed_answers(start) {
     var game = copy start
     arrange(edit game, answer)
     expect game.party.division == answer and game.party.outcome is none
@@ -339,7 +331,7 @@ test "each win leads to the next party, and the stars add up" {
     opening = press(edit game, "")
     expect opening.contains(occasion.title) and press(edit game, "n") == opening
 
-    arrange(edit game, solver.fair_answers(peek(game))[0])
+    arrange_to_win(edit game)
     expect press(edit game, "\r").contains("★★★ No envy")
     expect press(edit game, "n").contains("★ {3 * (at + 1)}")
   }
@@ -353,7 +345,7 @@ test "a win earns three stars within par, two within twice par, and otherwise on
 
   // The opening cuts are never fair, so passing their pieces around can't win.
   for serving in 1..servings { _ = press(edit game, "{serving % 2 + 1}\r") }
-  arrange(edit game, solver.fair_answers(peek(game))[0])
+  arrange_to_win(edit game)
 
   won = press(edit game, "\r")
   expect won.contains("{stars} No envy, in {servings} servings!")
@@ -406,7 +398,7 @@ test "a notice closes at any key, whatever is held down, and only a plain key do
 
     var game = copy start, session = ui.Session.new((80, 24))
     session.send_event(:key(key, mods))
-    _ = session.render((edit provider) => with ui.View = edit provider { show(edit game) })
+    _ = render(edit session, edit game)
 
     is_terminals = mods is :ctrl and key is :char('c' | 'l' | 'z')
     expect game.notice == if is_terminals { start.notice } else { none }
@@ -439,7 +431,7 @@ test "no keys break the screen, at any size" (
 
 test "confetti falls after a win, and the knife is put away" {
   var game = App.new(1, :tea)
-  arrange(edit game, solver.fair_answers(peek(game))[0])
+  arrange_to_win(edit game)
   cutting = press(edit game, "")
   won = press(edit game, "\r")
   expect cutting.contains("┃") and not cutting.contains("·")
