@@ -8,88 +8,12 @@ import ./party { Party }
 import ./player { peek, press }
 import ./puzzle { Puzzle }
 import ./samples { cake_of, tastes_of }
+import ./screen_reader { Dish, Screen, names, screen_after, symbols }
 import ./solver
 import ./tastes { Tastes }
 import ./worksheet_model { model_entry }
 
-const names: List<Text> = ["Grandpa", "Mia", "Nana", "Theo", "Auntie"]
-const symbols: List<Text> = ["●", "≈", "◆", "■", "▲", "♣"]
 const nouns: List<Text> = ["cherries", "frosting", "nuts", "chocolate", "lemon", "mint"]
-
-type Screen { lines: List<Text> }
-
-fn screen_after(edit game: App, keys: Str, size: (Int, Int)) -> Screen {
-  Screen { lines: press(edit game, keys, size).lines().map(line => "{line}") }
-}
-
-fn Screen.row_of(self, text: Str) -> Int {
-  @lines.find_where(line => line.contains(text)) else panic("{text} isn't on the screen")
-}
-
-fn Screen.column_of(self, row: Int, text: Str) -> Int? {
-  (before, after) = @lines[row].cut_text(text)
-  if after is none { none } else { before.char_count() }
-}
-
-// What's in some cells of a row, without the spaces around it.
-fn Screen.text(self, row: Int, from: Int, to: Int) -> Text {
-  var text = ""
-  for column, char in @lines[row].char_list() {
-    if from <= column < to { text.push_char(char) }
-  }
-
-  text.trim()
-}
-
-// A piece as it's drawn. `toppings` has a count for each of the symbols.
-data Dish { left: Int, right: Int, number: Int, is_chosen: Bool, slices: Int, toppings: List<Int> }
-
-fn Screen.dishes(self) -> List<Dish> {
-  row = @row_of("╯")
-  var dishes = List<Dish>(), left = 0
-  for right, char in @lines[row].char_list() {
-    if char is '╰' | '╚' { left = right }
-    if char is not '╯' | '╝' { continue }
-
-    above = List.filled_by(row, line => @text(line, left, right + 1))
-    digits = @text(row, left, right + 1).bytes.filter(byte => byte.is_digit())
-    dishes.push(Dish {
-      left,
-      right,
-      number: digits.to_int() else panic("a dish has no number"),
-      is_chosen: char is '╝',
-      slices: above[@row_of("░")].count("┊") + 1,
-      toppings: symbols.map(symbol => above.sum(line => line.count(symbol))),
-    })
-  }
-
-  dishes
-}
-
-fn Screen.dish_of(self, guest: Int) -> Dish {
-  @dishes().first_where(dish => dish.number == guest + 1) else panic("a guest has no dish")
-}
-
-// The row with the guests' names, under the dishes.
-fn Screen.seat_row(self) -> Int { @row_of("Grandpa") }
-
-fn Screen.seat(self, guest: Int) -> Int {
-  @column_of(@seat_row(), names[guest]) else panic("a guest has no seat")
-}
-
-fn Screen.face(self, guest: Int) -> Text {
-  middle = @seat(guest) + (names[guest].size - 1) / 2
-  @text(@seat_row() - 1, middle - 2, middle + 3)
-}
-
-// The first of a guest's two rows at the bottom.
-fn Screen.guest_row(self, guest: Int) -> Int { @row_of("{guest + 1} {names[guest]}") }
-
-// The notebook's cell in this row, under a symbol. It's none if the symbol has no column.
-fn Screen.noted(self, row: Int, symbol: Str) -> Text? {
-  column = try @column_of(@guest_row(0) - 1, symbol)
-  @text(row, column - 1, column + 3)
-}
 
 fn check_picture(screen: Screen, secrets: Puzzle, cuts: Division) {
   dishes = screen.dishes()
@@ -151,6 +75,18 @@ test "the picture and the notebook's counts show the cake as it stands" {
   }
 }
 
+test "the toppings drawn on a piece are the ones that count, at any width" {
+  var game = App.new(3, :wedding)
+  screen = screen_after(edit game, "hjl3", (each(80, 81, 97, 200), 24))
+  check_picture(screen, peek(game), game.party.division)
+  expect screen.dishes().size == 5 and screen.row_of("╯") == 7
+
+  // They're all on the cake's top, and none is above it or on its side.
+  for row in [0, 1, 5, 6] {
+    expect not symbols.any(symbol => screen.lines[row].contains(symbol))
+  }
+}
+
 fn some_moves(edit rng: random.Rng) -> Text {
   keys = "h hh hhhhhhh l ll lllllll j j k 1 2 3 4 5".split(' ').list()
   List.filled_by(4, _ => keys[rng.below(keys.size)]).join("")
@@ -161,9 +97,9 @@ const points = [5, 2, 0, -3]
 const noted_points: List<Text> = ["+5", "+2", "0", "-3"]
 const feelings: List<Text> = ["I love", "I like", "I don't care", "I hate"]
 
-fn Dish.worth(self, eater: Tastes) -> Int {
-  var total = @slices
-  for kind, count in @toppings { total += count * points[Int(eater.feelings[kind])] }
+fn worth_to(eater: Tastes, dish: Dish) -> Int {
+  var total = dish.slices
+  for kind, count in dish.toppings { total += count * points[Int(eater.feelings[kind])] }
   total
 }
 
@@ -176,10 +112,10 @@ fn check_remark(screen: Screen, guest: Int, eater: Tastes) -> Int? {
   other = names.find_where(name => spoken.contains(name)) else panic("they named nobody")
   (own, theirs) = (screen.dish_of(guest), screen.dish_of(other))
 
-  best = screen.dishes().map(dish => dish.worth(eater)).max()
-  is_envious = own.worth(eater) != best
+  best = screen.dishes().map(dish => worth_to(eater, dish)).max()
+  is_envious = worth_to(eater, own) != best
   (taken, passed) = if is_envious { (theirs, own) } else { (own, theirs) }
-  expect other != guest and taken.worth(eater) == best
+  expect other != guest and worth_to(eater, taken) == best
   expect screen.text(row + 1, 0, left + 8) == if is_envious { "✗ envious" } else { "✓ content" }
 
   complaints = ["rather have", "I want", "I'd prefer", "must have"]
@@ -188,7 +124,7 @@ fn check_remark(screen: Screen, guest: Int, eater: Tastes) -> Int? {
     == if not is_envious { "(^u^)" } else if theirs.left < own.left { "(<_<)" } else { "(>_>)" }
 
   if clue == "The two are just as good to me." {
-    expect own.worth(eater) == theirs.worth(eater)
+    expect worth_to(eater, own) == worth_to(eater, theirs)
     return none
   }
 
@@ -220,8 +156,8 @@ fn check_reveal(screen: Screen, secrets: Puzzle) {
   for dish in screen.dishes() {
     column = screen.column_of(heading, names[dish.number - 1]) else panic("a piece has no column")
     for guest, eater in secrets.guests {
-      worth = dish.worth(eater)
-      expect worth <= screen.dish_of(guest).worth(eater)
+      worth = worth_to(eater, dish)
+      expect worth <= worth_to(eater, screen.dish_of(guest))
       expect screen.text(screen.guest_row(guest), column, column + 8)
         == if dish.number == guest + 1 { "[{worth}]" } else { "{worth}" }
     }

@@ -9,6 +9,7 @@ import ./player {
   right, sizes_after, up,
 }
 import ./samples { model_worth, sizes }
+import ./screen_reader { screen_after }
 import ./solver
 import ./speech
 import ./tastes { Feeling }
@@ -201,13 +202,13 @@ test "an earlier serving comes back with its cuts and remarks, and the notebook 
   _ = press(edit game, "\r{right}{right}{down}\r")
   expect game.party.division.edges == [0, 6, 8, 12]
 
-  first = press(edit game, "[")
+  first = screen_after(edit game, "[")
   expect game.party.division.edges == [0, 4, 8, 12] and game.selected == 1
   expect first.contains("Serving 1 of 2. The guests said:") and first.contains("Servings 2")
   expect first.contains("I'd rather have Mia's") and first.contains("It has less lemon")
   expect first.contains("At serving 1, 3 guests wanted another plate.")
-  expect game.party.known_feeling(0, :nut) == :loves and cells(first, 0, 51, 80).has("+5")
-  expect press(edit game, "[") == first
+  expect game.party.known_feeling(0, :nut) == :loves and first.noted_tastes(0).has("+5")
+  expect screen_after(edit game, "[") == first
 
   expect press(edit game, "]\r").contains("Servings 2")
   expect game.party.division.edges == [0, 6, 8, 12]
@@ -248,57 +249,20 @@ test "there's no looking back once a party is over, or from the next one" {
   expect opening.contains("Nobody has had a taste yet.") and press(edit game, "[") == opening
 }
 
-// The words in a guest's row, from one column up to another.
-fn cells(screen: Str, guest: Size, from: Int, to: Int) -> List<Text> {
-  lines = screen.lines()
-  name = " {guest + 1} {family.seated(guest).title}"
-  row = lines.find_where(line => line.starts_with(name)) else panic("that guest has no row")
-  var text = ""
-  for char in lines[row].pad_end(to).char_list()[from..to] { text.push_char(char) }
-  text.words().map(word => "{word}")
-}
-
 test "the notebook shows what a clue gave away, and no other taste" {
   var game = App.new(u64(each(0..10)), :wedding)
-  before = press(edit game, "")
-  after = press(edit game, "\r")
+  before = screen_after(edit game, "")
+  after = screen_after(edit game, "\r")
   serving = game.party.last_serving() else panic("it was just served")
   for guest, said in serving.remarks {
     var expected: List<Text> = ["+1", "?", "?", "?", "?", "?", "?"]
-    expect cells(before, guest, 51, 80) == expected
+    expect before.noted_tastes(guest) == expected
     if said.clue is :taste(topping, feeling) {
       expected[Int(topping) + 1] = ["+5", "+2", "0", "-3"][Int(feeling)]
     }
 
-    expect cells(after, guest, 51, 80) == expected
+    expect after.noted_tastes(guest) == expected
   }
-}
-
-test "the toppings drawn on a piece are the ones that count, at any width" {
-  var game = App.new(3, :wedding)
-  lines =
-    press(edit game, "hjl3", (each(80, 81, 97, 200), 24)).lines().map(line => line.char_list())
-  dishes = lines[7]
-  var piece = 0, start = 0
-  for column, char in dishes {
-    if char is '╰' | '╚' { start = column }
-    if char is not '╯' | '╝' { continue }
-
-    edges = game.party.division.edges
-    slices = game.party.cake()[edges[piece]..edges[piece + 1]]
-    for at, symbol in "●≈◆■▲♣".char_list() {
-      drawn = lines[2..5].sum(line => {
-        line.first_items(column + 1).count(c => c == symbol)
-          - line.first_items(start).count(c => c == symbol)
-      })
-
-      expect drawn == cake.amount(slices, cake.Topping.all[at])
-    }
-
-    piece += 1
-  }
-
-  expect piece == 5
 }
 
 test "any fair answer can be keyed in, wins, and reveals what each piece is worth to everyone" {
@@ -310,18 +274,18 @@ test "any fair answer can be keyed in, wins, and reveals what each piece is wort
     arrange(edit game, answer)
     expect game.party.division == answer and game.party.outcome is none
 
-    screen = press(edit game, "\r")
+    screen = screen_after(edit game, "\r")
     expect screen.contains("No envy, in 1 serving!")
     for guest, eater in secrets.guests {
-      expect cells(screen, guest, 11, 51) == List.filled_by(answer.guests(), piece => {
+      expect screen.worths(guest) == List.filled_by(answer.guests(), piece => {
         worth = model_worth(eater, secrets.cake[answer.edges[piece]..answer.edges[piece + 1]])
         if piece == answer.plates[guest] { "[{worth}]" } else { "{worth}" }
       })
 
-      expect not cells(screen, guest, 51, 80).has("?")
+      expect not screen.noted_tastes(guest).has("?")
     }
 
-    expect press(edit game, "l2u\r") == screen
+    expect screen_after(edit game, "l2u\r") == screen
   }
 }
 
