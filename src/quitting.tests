@@ -39,6 +39,22 @@ test "q asks first while I have stars, unless the window is too small" {
   expect asking.contains(question) and quits_at(edit game, "q", (40, 10))
 }
 
+test "q quits before a serving, after giving up and in a small window, but only closes a notice" {
+  (keys, columns, quits): (Str, Int, Bool) = each(
+    ("", 80, true),
+    ("\r", 80, false),
+    ("\r", 79, true),
+    ("gy", 80, true),
+    ("", 79, true),
+    ("?", 79, true),
+    ("?", 80, false),
+    ("g", 80, false),
+  )
+  var game = App.new(1, :tea)
+  _ = press(edit game, keys)
+  expect quits_at(edit game, "q", (columns, 24)) == quits
+}
+
 table Step | keys: Str {
   win      | ""
   serve    | "\r"

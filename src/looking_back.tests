@@ -1,8 +1,62 @@
-// Coming back to cuts and plates that looking back replaced before they were served.
+// Bringing back earlier servings with [, ] and u, and the draft of the cuts and plates that they
+// replace.
 import ./app { App }
-import ./player { left, press, right, sizes_after, win }
+import ./player { down, left, press, right, sizes_after, win }
+import ./screen_reader { screen_after }
 
 const offer = "Press ] for the cuts that you haven't served."
+
+test "an earlier serving comes back with its cuts and remarks, and the notebook keeps the rest" {
+  var game = App.new(11, :lunch)
+  _ = press(edit game, "\r{right}{right}{down}\r")
+  expect game.party.division.edges == [0, 6, 8, 12]
+
+  first = screen_after(edit game, "[")
+  expect game.party.division.edges == [0, 4, 8, 12] and game.selected == 1
+  expect first.contains("Serving 1 of 2. The guests said:") and first.contains("Servings 2")
+  expect first.contains("I'd rather have Mia's") and first.contains("It has less lemon")
+  expect first.contains("At serving 1, 3 guests wanted another plate.")
+  expect game.party.known_feeling(0, :nut) == :loves and first.noted_tastes(0).has("+5")
+  expect screen_after(edit game, "[") == first
+
+  expect press(edit game, "]\r").contains("Servings 2")
+  expect game.party.division.edges == [0, 6, 8, 12]
+
+  third = press(edit game, "[\r")
+  expect third.contains("Servings 3") and game.party.division.edges == [0, 4, 8, 12]
+  expect press(edit game, "[").contains("Serving 2 of 3")
+  expect press(edit game, "u") == third and third.contains("Serving 3 of 3. The guests say:")
+}
+
+test "changes to an earlier serving say where the remarks came from" {
+  var game = App.new(11, :lunch)
+  changed = press(edit game, "\rl\r[2")
+  expect changed.contains("Serving 1 of 2, before your changes") and changed.count("(o.o)") == 3
+  expect changed.contains("I'd rather have Mia's")
+}
+
+test "looking past either end keeps my changes" {
+  (keys, key): (Str, Str) = each(("l", "["), ("l", "]"), ("\rl\r[2", "["), ("\rl\r2", "]"))
+  var game = App.new(11, :lunch)
+  before = press(edit game, keys)
+  expect press(edit game, key) == before
+}
+
+test "Enter brings the latest serving into view for free, if it has the same cuts and plates" {
+  var game = App.new(11, :lunch)
+  latest = press(edit game, "\rl\rh\r")
+  expect not press(edit game, each("[[", "[h")).contains("Serving 3 of 3")
+  expect press(edit game, "\r") == latest
+}
+
+test "there's no looking back once a party is over, or from the next one" {
+  var game = App.new(11, :lunch), plain = copy game
+  ending = press(edit game, "\rl\rl\r[gy")
+  expect ending == press(edit plain, "\rl\rl\rgy") and press(edit game, each("[", "]")) == ending
+
+  opening = press(edit game, "n")
+  expect opening.contains("Nobody has had a taste yet.") and press(edit game, "[") == opening
+}
 
 test "] goes past the latest serving to the cuts and plates that I hadn't served" {
   var game = App.new(11, :lunch)
