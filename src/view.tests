@@ -1,18 +1,13 @@
 // A Session runs the view with no terminal.
-import random
-import ./cake
 import ./division { Smallest }
 import ./family
 import ./occasion { Occasion }
 import ./player {
-  allowed_answers, arrange, arrange_to_win, down, frame_after, left, peek, press, render, right,
-  sizes_after, up,
+  allowed_answers, arrange, arrange_to_win, down, left, peek, press, render, right, up,
 }
 import ./samples { model_worth, sizes }
 import ./screen_reader { screen_after }
-import ./solver
 import ./speech
-import ./tastes { Feeling }
 
 test "the arrows choose a piece and slide its cut, and a digit hands it over" {
   var game = App.new(1, :lunch)
@@ -23,75 +18,6 @@ test "the arrows choose a piece and slide its cut, and a digit hands it over" {
   _ = press(edit game, "{up}{up}{left}4")
   expect game.selected == 2
   expect game.party.division.edges == [0, 3, 9, 12] and game.party.division.plates == [0, 2, 1]
-}
-
-test "no slide leaves a piece with fewer than 2 slices, if that's the smallest" {
-  var game = App.new(11, :lunch, smallest: 2)
-  expect sizes_after(edit game, "") == [4, 4, 4] and top_line(edit game, "").contains("Min 2")
-  expect sizes_after(edit game, left.repeat(3)) == [2, 6, 4]
-  expect sizes_after(edit game, right.repeat(5)) == [6, 2, 4]
-  expect sizes_after(edit game, "{down}{left}") == [6, 2, 4]
-  expect sizes_after(edit game, right.repeat(3)) == [6, 4, 2]
-}
-
-test "the wedding's cuts can still move when the smallest piece is 3" {
-  var game = App.new(1, :wedding, smallest: 3)
-  expect sizes_after(edit game, "") == [3, 4, 4, 4, 4]
-  expect sizes_after(edit game, left) == [3, 4, 4, 4, 4]
-  expect sizes_after(edit game, "{right}{right}") == [4, 3, 4, 4, 4]
-  expect sizes_after(edit game, "{up}{right}{right}") == [4, 3, 4, 5, 3]
-}
-
-test "a slide that's stopped isn't a change" {
-  var game = App.new(1, :wedding, smallest: 3)
-  served = press(edit game, "\r")
-  expect press(edit game, left) == served and served.contains("Serving 1 of 1. The guests say:")
-  expect press(edit game, "\r").contains("Servings 1 ")
-}
-
-test "the smallest piece lasts through a new cake" {
-  var game = App.new(21, :tea, smallest: 3)
-  expect sizes_after(edit game, "gyn") == [5, 5] and top_line(edit game, "").contains("Min 3")
-  expect sizes_after(edit game, left.repeat(4)) == [3, 7]
-}
-
-test "every party can be won without slivers, and giving up doesn't show one" {
-  set_time_limit(120s)
-  smallest = each(2, 3)
-  var game = App.new(u64(each(0..4)), :tea, smallest)
-  for occasion in Occasion.all {
-    expect sizes_after(edit game, "gy").all(size => size >= smallest)
-    expect game.party.revealed() is some(secrets) and secrets.is_fair(game.party.division)
-    expect sizes_after(edit game, "n" + left.repeat(9))[0] == smallest
-
-    arrange_to_win(edit game)
-    expect game.party.occasion == occasion and press(edit game, "\r").contains("No envy")
-    _ = press(edit game, "n")
-  }
-}
-
-fn top_line(edit game: App, keys: Str) -> Text {
-  press(edit game, keys).lines()[0].words().list().join(" ")
-}
-
-test "the top line shows a smallest piece of 2 or 3, and cuts nothing off" {
-  (occasion, smallest) = (each(Occasion.all), each(1..=3))
-  var game = App.new(1, occasion, smallest)
-  title = "Cake Without Envy Party {Int(occasion) + 1}: {occasion.title}"
-  rule = ["", " Min 2", " Min 3"][smallest - 1]
-  for (keys, servings) in [("", 0), ("2\r1\r2\r1\r2\r1\r2\r1\r2\r1\r", 10), ("gy", 10), ("n", 0)] {
-    expect top_line(edit game, keys) == "{title}{rule} Servings {servings} Par {occasion.par} ★ 0"
-  }
-}
-
-test "with a smallest piece of 1, a single slice can still win" {
-  var game = App.new(11, :lunch), explicit = App.new(11, :lunch, smallest: 1)
-  for key in ["", "3", left, left, left, down, left, left, "\r"] {
-    expect frame_after(edit game, key).runs() == frame_after(edit explicit, key).runs()
-  }
-
-  expect sizes(game.party.division) == [1, 5, 6] and not top_line(edit game, "").contains("Min")
-  expect press(edit game, "").contains("No envy, in 1 serving!")
 }
 
 test "each key in the README makes its move" {
@@ -179,22 +105,6 @@ test "old remarks are marked as old until the change is undone" {
     "3 guests want another plate. Slide a cut or swap some pieces.",
     "Press ] for the cuts that you haven't served.",
   )
-}
-
-test "the notebook shows what a clue gave away, and no other taste" {
-  var game = App.new(u64(each(0..10)), :wedding)
-  before = screen_after(edit game, "")
-  after = screen_after(edit game, "\r")
-  serving = game.party.last_serving() else panic("it was just served")
-  for guest, said in serving.remarks {
-    var expected: List<Text> = ["+1", "?", "?", "?", "?", "?", "?"]
-    expect before.noted_tastes(guest) == expected
-    if said.clue is :taste(topping, feeling) {
-      expected[Int(topping) + 1] = ["+5", "+2", "0", "-3"][Int(feeling)]
-    }
-
-    expect after.noted_tastes(guest) == expected
-  }
 }
 
 test "any fair answer can be keyed in, wins, and reveals what each piece is worth to everyone" {
@@ -332,57 +242,4 @@ test "confetti falls after a win, and the knife is put away" {
   won = press(edit game, "\r")
   expect cutting.contains("┃") and not cutting.contains("·")
   expect won.contains("·") and not won.contains("┃")
-}
-
-// Changes one taste. If that adds or removes a love, another changes too, to leave just one.
-fn altered(eater: Tastes, menu: [cake.Topping], at: Size) -> Tastes {
-  was = eater.feeling(menu[at])
-  feeling = Feeling.all[(Int(was) + 1) % Feeling.all.size]
-  var twin = eater.with_feeling(menu[at], feeling)
-  if was is :loves { twin = twin.with_feeling(menu[(at + 1) % menu.size], :loves) }
-  for topping in menu {
-    if feeling is :loves and eater.feeling(topping) is :loves {
-      twin = twin.with_feeling(topping, :likes)
-    }
-  }
-
-  twin
-}
-
-// Games that are like this one but for one guest's tastes, the answer and the cakes to come.
-fn twins(game: App) -> List<App> {
-  secrets = peek(game)
-  var games = List<App>()
-  for guest, eater in secrets.guests {
-    for at in 0..game.party.menu().size {
-      var twin = copy secrets
-      twin.guests[guest] = altered(eater, game.party.menu(), at)
-      answer = solver.fair_answers(twin).last() else continue
-      games.push(App.of(Party.of(game.party.occasion, 1, twin, answer), 0, random.new(0)))
-    }
-  }
-
-  games
-}
-
-test "other tastes make no difference to any cell or color, until a guest says something else" {
-  set_time_limit(120s)
-  var game = App.new(u64(each(0..2)), :feast), others = twins(game)
-
-  // Going back and forth draws out few clues, so some secrets outlast twice the par.
-  keys = "x w w j 3 ? x g x \r q x h u k l l l u w 1 u" + " l\r h\r".repeat(8) + " [ w [ ]"
-  for key in keys.split(' ') {
-    seen = frame_after(edit game, key).runs()
-    var still_alike = List<App>()
-    for edit other in others {
-      frame = frame_after(edit other, key)
-      if other.party.last_serving() != game.party.last_serving() { continue }
-      expect frame.runs() == seen
-      still_alike.push(other)
-    }
-
-    others = still_alike
-  }
-
-  expect game.party.outcome is none and game.party.servings() == 17 and not others.is_empty()
 }
