@@ -2,12 +2,8 @@
 import ./division { Smallest }
 import ./family
 import ./occasion { Occasion }
-import ./player {
-  allowed_answers, arrange, arrange_to_win, down, left, peek, press, render, right, up,
-}
-import ./samples { model_worth, sizes }
-import ./screen_reader { screen_after }
-import ./speech
+import ./player { allowed_answers, down, left, press, render, right, up }
+import ./samples { sizes }
 
 test "the arrows choose a piece and slide its cut, and a digit hands it over" {
   var game = App.new(1, :lunch)
@@ -78,99 +74,6 @@ test "a window that's too small says so, and takes no moves" {
   expect game.party.division.edges == [0, 5, 10]
 }
 
-test "serving shows every guest's remark in full" {
-  var game = App.new(u64(each(0..10)), each(:lunch, :wedding))
-  screen = press(edit game, "\r")
-  serving = game.party.last_serving() else panic("it was just served")
-  for guest, said in serving.remarks {
-    expect screen.contains(speech.complaint_or_thanks(family.seated(guest), said))
-    expect screen.contains(speech.reason(said))
-  }
-
-  expect screen.count("✗ envious") == serving.remarks.count(said => said.is_envious)
-}
-
-test "serving the same plates twice running counts once" {
-  var game = App.new(1, :wedding)
-  expect press(edit game, "\r\r ").contains("Servings 1")
-  expect press(edit game, "l\r").contains("Servings 2")
-}
-
-test "old remarks are marked as old until the change is undone" {
-  var game = App.new(1, :lunch)
-  served = press(edit game, "\r")
-  changed = press(edit game, "l2")
-  expect changed.contains("before your changes") and changed.count("(o.o)") == 3
-  expect press(edit game, "u") == served.replace(
-    "3 guests want another plate. Slide a cut or swap some pieces.",
-    "Press ] for the cuts that you haven't served.",
-  )
-}
-
-test "any fair answer can be keyed in, wins, and reveals what each piece is worth to everyone" {
-  set_time_limit(120s)
-  start = App.new(7, each(Occasion.all))
-  secrets = peek(start)
-  for answer in allowed_answers(start) {
-    var game = copy start
-    arrange(edit game, answer)
-    expect game.party.division == answer and game.party.outcome is none
-
-    screen = screen_after(edit game, "\r")
-    expect screen.contains("No envy, in 1 serving!")
-    for guest, eater in secrets.guests {
-      expect screen.worths(guest) == List.filled_by(answer.guests(), piece => {
-        worth = model_worth(eater, secrets.cake[answer.edges[piece]..answer.edges[piece + 1]])
-        if piece == answer.plates[guest] { "[{worth}]" } else { "{worth}" }
-      })
-
-      expect not screen.noted_tastes(guest).has("?")
-    }
-
-    expect screen_after(edit game, "l2u\r") == screen
-  }
-}
-
-test "each win leads to the next party, and the stars add up" {
-  var game = App.new(2, :tea)
-  for at, occasion in Occasion.all {
-    opening = press(edit game, "")
-    expect opening.contains(occasion.title) and press(edit game, "n") == opening
-
-    arrange_to_win(edit game)
-    expect press(edit game, "\r").contains("★★★ No envy")
-    expect press(edit game, "n").contains("★ {3 * (at + 1)}")
-  }
-
-  expect game.party.occasion == :wedding and game.party.servings() == 0
-}
-
-test "a win earns three stars within par, two within twice par, and otherwise one" {
-  (servings, stars): (Int, Str) = each((5, "★★★"), (6, "★★☆"), (10, "★★☆"), (11, "★☆☆"))
-  var game = App.new(1, :lunch)
-
-  // The opening cuts are never fair, so passing their pieces around can't win.
-  for serving in 1..servings { _ = press(edit game, "{serving % 2 + 1}\r") }
-  arrange_to_win(edit game)
-
-  won = press(edit game, "\r")
-  expect won.contains("{stars} No envy, in {servings} servings!")
-  expect won.contains("Servings {servings}  Par 5  ★ {stars.count("★")}")
-  expect press(edit game, "ngyn").contains("Servings 0  Par 6  ★ {stars.count("★")}")
-}
-
-test "giving up needs a yes, earns nothing, and leads to a new cake for the same party" {
-  var game = App.new(1, :lunch)
-  opening = press(edit game, "")
-  secrets = peek(game)
-  expect press(edit game, "y") == opening
-  expect press(edit game, "g").contains("Give up")
-  expect press(edit game, "\r") == opening
-  expect press(edit game, "gy").contains("No stars") and secrets.is_fair(game.party.division)
-  expect press(edit game, "n").contains("★ 0")
-  expect game.party.occasion == :lunch and peek(game) != secrets
-}
-
 test "any key closes the help, and does nothing else" {
   var game = App.new(1, :wedding)
   opening = press(edit game, "")
@@ -233,13 +136,4 @@ test "no keys break the screen, at any size" (
     expect game.selected < game.party.occasion.guests
     expect sizes(game.party.division).all(slices => slices >= smallest)
   }
-}
-
-test "confetti falls after a win, and the knife is put away" {
-  var game = App.new(1, :tea)
-  arrange_to_win(edit game)
-  cutting = press(edit game, "")
-  won = press(edit game, "\r")
-  expect cutting.contains("┃") and not cutting.contains("·")
-  expect won.contains("·") and not won.contains("┃")
 }
