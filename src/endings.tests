@@ -1,9 +1,26 @@
 // How a party ends, by a win or by giving up, and the stars and the party that follow.
 import ./app { App }
 import ./occasion { Occasion }
-import ./player { allowed_answers, arrange, arrange_to_win, peek, press }
+import ./player { allowed_answers, arrange, arrange_to_win, down, peek, press, right }
 import ./samples { model_worth }
 import ./screen_reader { screen_after }
+
+test "a win offers the next party, and draws a bar under each worth that's above zero" {
+  var game = App.new(11, :tea)
+  screen = screen_after(edit game, "{right}{right}\r")
+  expect screen.status() == "★★★ No envy, in 1 serving! Everyone tucks in."
+  expect screen.key_hints() == ["n on to Sunday Lunch", "q quit"]
+  expect screen.worths(0) == ["[23]", "-6"] and screen.bars(0) == [6, 0]
+  expect screen.worths(1) == ["7", "[18]"] and screen.bars(1) == [3, 6]
+}
+
+test "a win at the last party gets a toast, and offers another cake" {
+  var game = App.new(1, :wedding, smallest: 3)
+  screen = screen_after(edit game, "{right}4{down}{right}{down}{down}5\r")
+  expect screen.status() == "★★★ No envy, in 1 serving! The whole family toasts the cake cutter."
+  expect screen.key_hints() == ["n another cake", "q quit"]
+  expect screen.worths(0) == ["4", "8", "5", "3", "[18]"] and screen.bars(0) == [2, 3, 2, 1, 6]
+}
 
 test "any fair answer can be keyed in, wins, and reveals what each piece is worth to everyone" {
   set_time_limit(120s)
@@ -64,6 +81,17 @@ test "a win earns three stars within par, two within twice par, and otherwise on
   expect won.contains("{stars} No envy, in {servings} servings!")
   expect won.contains("Servings {servings}  Par 5  ★ {stars.count("★")}")
   expect press(edit game, "ngyn").contains("Servings 0  Par 6  ★ {stars.count("★")}")
+}
+
+test "g asks about giving up, and y shows an answer and offers another cake" {
+  var game = App.new(11, :tea)
+  asking = screen_after(edit game, "g")
+  expect asking.status() == "Give up on this cake, and see a fair answer?"
+  expect asking.key_hints() == ["y give up", "any other key keep cutting"]
+
+  ended = screen_after(edit game, "y")
+  expect ended.status() == "Here's one way to leave nobody envious. No stars this time."
+  expect ended.key_hints() == ["n another cake", "q quit"]
 }
 
 test "giving up needs a yes, earns nothing, and leads to a new cake for the same party" {

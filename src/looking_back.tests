@@ -66,7 +66,7 @@ test "] goes past the latest serving to the cuts and plates that I hadn't served
 
   expect sizes_after(edit game, "[") == [4, 4, 4] and not press(edit game, "").contains(offer)
   expect sizes_after(edit game, "]") == [5, 3, 4]
-  status = press(edit game, "").lines()[22].trim()
+  status = screen_after(edit game, "").status()
   expect sizes_after(edit game, "]") == [6, 2, 4] and status == offer
   for keys in ["", "]", "[u]", "u]", "u\r]"] { expect press(edit game, keys) == by_hand }
 }

@@ -59,6 +59,22 @@ test "a party that doesn't exist is refused before the terminal is touched" {
   Env.arguments = ["--party", each("0", "8")]
   Terminal.attached = false
   expect main() == 2 and Stdout.out.is_empty()
+  expect Log.lines.any(line => line.contains("has to be from 1 to 7"))
+}
+
+test "the largest seed starts a game" {
+  run_as_written()
+  Env.trusts_arguments = true
+  Env.arguments = ["--seed", "18446744073709551615"]
+  Stdin.after(1s, "q")
+  expect main() == 0 and Stdout.out.contains("Party 1: Tea for Two")
+}
+
+test "a seed that's out of range is refused before the terminal is touched" {
+  Env.arguments = ["--seed", each("-1", "18446744073709551616")]
+  Terminal.attached = false
+  expect main() == 2 and Stdout.out.is_empty()
+  expect Log.lines.any(line => line.contains("--seed is out of range"))
 }
 
 test "--smallest works alone, or with the other options" {

@@ -2,6 +2,7 @@
 import ./app { App }
 import ./player { left, press, quits_at, right, win }
 import ./samples { sizes }
+import ./screen_reader { screen_after }
 
 const question = "Quit? Nothing is saved."
 
@@ -15,10 +16,9 @@ test "q asks first once the party has had a serving, and only y quits" {
   var game = App.new(11, :lunch)
   served = press(edit game, "\r")
   expect not quits_at(edit game, "q")
-  asking = press(edit game, "")
-  expect asking.lines()[..22] == served.lines()[..22]
-  expect asking.lines()[22].trim() == question
-  expect asking.lines()[23].trim() == "y quit  any other key stay"
+  asking = screen_after(edit game, "")
+  expect asking.lines[..22].join("\n") == served.lines()[..22].join("\n")
+  expect asking.status() == question and asking.key_hints() == ["y quit", "any other key stay"]
 
   expect not quits_at(edit game, "q") and press(edit game, "") == served
   expect not quits_at(edit game, "q{left}") and press(edit game, "") == served

@@ -100,6 +100,15 @@ fn Screen.guest_words(self, guest: Int, from: Int, to: Int) -> List<Text> {
 // What each piece is worth to a guest, once the party is over.
 pub fn Screen.worths(self, guest: Int) -> List<Text> { @guest_words(guest, 11, 51) }
 
+// The cells in the bar under each of those worths.
+pub fn Screen.bars(self, guest: Int) -> List<Int> {
+  row = @guest_row(guest) + 1
+  List.filled_by(@dishes().size, piece => @text(row, 11 + 8 * piece, 19 + 8 * piece).count("▀"))
+}
+
+// The first line that a guest says.
+pub fn Screen.spoken(self, guest: Int) -> Text { @text(@guest_row(guest), 11, 51) }
+
 pub fn Screen.noted_tastes(self, guest: Int) -> List<Text> { @guest_words(guest, 51, 80) }
 
 // A guest's verdict and ranges, on a screen that's 80 wide.
@@ -109,4 +118,11 @@ pub fn Screen.worksheet_entry(self, guest: Int) -> Text {
   rest = @lines[row].strip_prefix(label) else panic("the worksheet isn't open")
   ranges = @lines[row + 1].cut_text(" ×").0.words().filter(word => word != "plate")
   "{rest.cut(' ').0} {ranges.join(" ")}"
+}
+
+pub fn Screen.status(self) -> Text { @lines[@lines.size - 2].trim() }
+
+// Each is a key and what it does.
+pub fn Screen.key_hints(self) -> List<Text> {
+  @lines[@lines.size - 1].trim().split_text("  ").map(hint => "{hint}")
 }

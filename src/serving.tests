@@ -2,7 +2,16 @@
 import ./app { App }
 import ./family
 import ./player { press }
+import ./screen_reader { screen_after }
 import ./speech
+
+test "until the first serving, the guests only say hello" {
+  var game = App.new(11, :tea)
+  screen = screen_after(edit game, "")
+  expect screen.spoken(0) == "In my day, we shared one raisin."
+  expect screen.spoken(1) == "Is it cake time? Is it cake time NOW?"
+  expect screen.status() == "Their tastes are secret. Serve the cake to hear what they think."
+}
 
 test "serving shows every guest's remark in full" {
   var game = App.new(u64(each(0..10)), each(:lunch, :wedding))
