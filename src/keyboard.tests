@@ -1,8 +1,6 @@
 // What each key stands for.
-import ./app { Action, App }
 import ./occasion { Occasion }
 import ./player { allowed_answers, down, left, press, right, up }
-import ./view { key_in_and_win }
 
 test "the arrows choose a piece and slide its cut, and a digit hands it over" {
   var game = App.new(1, :lunch)

@@ -3,6 +3,7 @@ import extra/term_ui as ui
 import extra/tui { Frame }
 import ./app { App }
 import ./division { Division }
+import ./keyboard
 import ./puzzle { Puzzle }
 import ./samples { sizes }
 import ./solver
@@ -80,5 +81,5 @@ pub fn arrange_to_win(edit game: App) { arrange(edit game, allowed_answers(game)
 
 // Wins the party, unless it's already over.
 pub fn win(edit game: App) {
-  if game.party.outcome is none { view.key_in_and_win(edit game, allowed_answers(game)[0]) }
+  if game.party.outcome is none { keyboard.key_in_and_win(edit game, allowed_answers(game)[0]) }
 }

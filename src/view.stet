@@ -1,15 +1,12 @@
-// How the screen is laid out, and what each key does.
-part proofs/keys
-
-import bytes { encode_to, try_decode }
+// Lays out the screen, and has each of its parts drawn.
 import extra/term_ui as ui
-import extra/tui { Frame, Key }
-import ./app { Action, App }
+import extra/tui { Frame }
+import ./app { App }
 import ./cake_view
 import ./decorations
-import ./division { Division }
 import ./guests_view
 import ./help_view
+import ./keyboard
 import ./occasion { max_stars }
 import ./paint { ink }
 import ./party { Party }
@@ -20,74 +17,25 @@ const min_columns = 80
 const min_rows = 24
 const roomy_rows = 34
 
-table action_for(key: Key) -> Action? {
-  :left or :char('h')         => :slide(:left)
-  :right or :char('l')        => :slide(:right)
-  :up or :char('k')           => :select(:left)
-  :down or :char('j') or :tab => :select(:right)
-  :enter or :char(' ')        => :serve
-  :char('[')                  => :look(:left)
-  :char(']')                  => :look(:right)
-  :char('w')                  => :toggle_worksheet
-  :char('u')                  => :undo
-  :char('n')                  => :next_party
-  :char('g')                  => :ask_to_give_up
-  :char('q')                  => :quit
-  :char('y')                  => :confirm
-  :char('?')                  => :help
-  :char('1')                  => :hand(0)
-  :char('2')                  => :hand(1)
-  :char('3')                  => :hand(2)
-  :char('4')                  => :hand(3)
-  :char('5')                  => :hand(4)
-  else                        => none
-}
-
 pub fn show(edit game: App) {
   ui.with_size((columns, rows) => {
-    fits = columns >= min_columns and rows >= min_rows
-    drop_bracket_after_escape(is_notice_shown: fits and game.notice is not none)
-    if not fits {
-      // There's no room to ask first.
-      if ui.is_pressed(:char('q')) { ui.quit() }
-      return ui.text(
+    if columns >= min_columns and rows >= min_rows {
+      keyboard.handle_keys(edit game)
+      show_game(game)
+    } else {
+      keyboard.handle_only_quit()
+      ui.text(
         "The cake doesn't fit. Make the window at least {min_columns} by {min_rows}, or press q to quit."
       )
     }
-
-    ui.intercept_keys(event => {
-      match event {
-        // term_ui interrupts, redraws and suspends at these.
-        :key(:char('c' | 'l' | 'z'), :ctrl) => return false
-        :key(key, :plain) => game.act(action_for(key))
-        :key(_, _) if game.notice is not none => game.act(none)
-        else => return false
-      }
-
-      true
-    })
-
-    if game.has_quit { ui.quit() }
-
-    // The timer's only job is to make the view run again.
-    if game.party.outcome == :won { _ = ui.every("confetti", decorations.confetti_beat) }
-    time = ui.elapsed()
-    ui.canvas((edit frame) => draw(edit frame, game, time))
   })
 }
 
-// On a slow link, an arrow can arrive as Esc, [ and a letter. So a [ does nothing after a stray
-// Esc, which is one that closed no notice. This has to come before the other handlers, to see every
-// key.
-fn drop_bracket_after_escape(is_notice_shown: Bool) {
-  ui.with_state("keys", "escape", false, try_decode<Bool>, encode_to<Bool>, (edit was_stray) => {
-    ui.intercept_keys(event => {
-      :key(key, _) = event else return false
-      is_dropped = was_stray and key == :char('[')
-      was_stray = key == :escape and not is_notice_shown
-      is_dropped
-    })
-  })
+fn show_game(game: App) {
+  // The timer's only job is to make the view run again.
+  if game.party.outcome == :won { _ = ui.every("confetti", decorations.confetti_beat) }
+  time = ui.elapsed()
+  ui.canvas((edit frame) => draw(edit frame, game, time))
 }
 
 fn draw(edit frame: Frame, game: App, time: Duration) {

@@ -1,6 +1,6 @@
 // Proves what the keys can do, by typing them: win with any fair answer that has no slivers, and
 // return from looking back. The game never calls these.
-part of view
+part of keyboard
 
 // It starts from any party in play, whatever has been done to it so far.
 pub fn key_in_and_win(edit game: App, target: Division) {
