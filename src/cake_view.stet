@@ -3,7 +3,6 @@ import extra/tui { Color, Frame, Style }
 import ./app { App }
 import ./cake { Slice, spots_per_slice }
 import ./decorations
-import ./division { Division }
 import ./family
 import ./paint { centered, crumb, ink, sponge }
 import ./party { Party }
