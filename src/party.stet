@@ -1,5 +1,7 @@
 // One party, from the first cut to the last serving. The tastes are private to this module, so the
 // screen can only show what's given out here.
+part proofs/party, proofs/party_secrets
+
 import random { Rng }
 import ./bakery
 import ./cake { Slice, Topping }
@@ -93,58 +95,6 @@ pub type Party {
   claim every method {
     if old @outcome is not none { identical(self, old self) }
   }
-
-spec fn was_named(serving: Serving?, guest: Size, topping: Topping) -> Bool {
-  serving is some(served)
-    and served.remarks.get(guest) is some(said)
-    and said.clue is :taste(named, _)
-    and named == topping
-}
-
-spec fn is_true_notebook(notebook: [Notes], guests: [Tastes]) -> Bool {
-  notebook.size == guests.size and every guest, notes in notebook { notes.is_true(guests[guest]) }
-}
-
-spec fn Serving.is_true(self, puzzle: Puzzle) -> Bool {
-  @remarks.size == puzzle.guests.size
-    and every guest, said in @remarks { said.is_true(puzzle, @division, guest) }
-}
-
-spec fn is_possible(
-  guess: Tastes,
-  cake: [Slice],
-  guest: Size,
-  notes: Notes,
-  history: [Serving],
-) -> Bool {
-  deduction.is_candidate(guess, cake)
-    and notes.is_true(guess)
-    and every serving in history { serving.is_explained(guess, cake, guest) }
-}
-
-// Whether the guest would have been content or envious as they said, had they these tastes, and no
-// plate would have been worth more than the one that they asked for.
-spec fn Serving.is_explained(self, guess: Tastes, cake: [Slice], guest: Size) -> Bool {
-  said = @remarks.get(guest) else return false
-  count = @division.guests()
-  if @division.slices() != cake.size or guest >= count or said.other >= count { return false }
-
-  said.is_envious == not deduction.is_best(guess, cake, @division, guest)
-    and (not said.is_envious or deduction.is_best(guess, cake, @division, said.other))
-}
-
-// How a party opens: the guests differ, the cuts need moving, and nothing has been given away.
-pub spec fn Party.is_fresh(self) -> Bool {
-  bakery.are_varied(@puzzle.guests)
-    and @puzzle.needs_other_cuts(@division.edges)
-    and @division.is_even()
-    and @outcome is none
-    and @history.is_empty()
-    and @draft is none
-    and every notes in @notebook {
-      every topping: Topping { notes.feeling(topping) is none }
-    }
-}
 
 pub fn Party.new(occasion: Occasion, smallest: Smallest, edit rng: Rng) -> Party {
   claim result.occasion == occasion and result.smallest == smallest and result.is_fresh()
@@ -250,22 +200,6 @@ pub fn Party.offers_draft(self) -> Bool {
   @draft is not none and @in_view == @servings() and @matches_serving_in_view()
 }
 
-// Whether the cake, the tastes and the smallest piece are the same.
-pub spec fn Party.has_puzzle_of(self, other: Party) -> Bool {
-  identical(@puzzle, other.puzzle) and @occasion == other.occasion and @smallest == other.smallest
-}
-
-// Whether only the cuts, the plates, the draft and the serving in view have changed since `before`.
-pub spec fn Party.is_only_rearranged(self, before: Party) -> Bool {
-  @has_puzzle_of(before)
-    and @notebook == before.notebook
-    and @history == before.history
-    and @outcome == before.outcome
-}
-
-// Whether these cuts and plates would leave nobody envious.
-pub spec fn Party.would_be_fair(self, division: Division) -> Bool { @puzzle.is_envy_free(division) }
-
 pub fn Party.slide(edit self, cut: Size, direction: Direction) {
   require @outcome is none, 1 <= cut < @division.guests()
   claim never panics
@@ -354,50 +288,4 @@ pub fn Party.give_up(edit self) {
   @division = @answer
   @draft = none
   @outcome = :gave_up
-}
-
-// Whether two parties in play differ in nothing but the guests' tastes and the baker's answer.
-pub spec fn Party.differs_only_in_secrets(self, other: Party) -> Bool {
-  @outcome is none
-    and other.outcome is none
-    and @occasion == other.occasion
-    and @smallest == other.smallest
-    and @puzzle.cake == other.puzzle.cake
-    and @division == other.division
-    and @notebook == other.notebook
-    and @history == other.history
-    and @in_view == other.in_view
-    and @draft == other.draft
-}
-
-// Nothing that a party in play gives out depends on a secret. A new method for the screen belongs
-// here too.
-pub proof fn secrets_are_kept(one: Party, other: Party) {
-  require one.differs_only_in_secrets(other)
-  claim one.cake() == other.cake() and one.menu() == other.menu()
-  claim one.servings() == other.servings() and one.serving_in_view() == other.serving_in_view()
-  claim one.matches_latest_serving() == other.matches_latest_serving()
-    and one.matches_serving_in_view() == other.matches_serving_in_view()
-  claim one.offers_draft() == other.offers_draft() and one.revealed() == other.revealed()
-  claim every guest in 0..one.division.guests() {
-    every topping: Topping {
-      one.known_feeling(guest, topping) == other.known_feeling(guest, topping)
-    }
-  }
-
-  claim every guest in 0..one.division.guests() {
-    one.worksheet_entry(guest) == other.worksheet_entry(guest)
-  } by {
-    (ours, theirs) = (one.possible[guest], other.possible[guest])
-    prove every guess: Tastes { ours.has(guess) == theirs.has(guess) }
-    worksheet.same_tastes_same_entry(
-      one.worksheet_entry(guest),
-      other.worksheet_entry(guest),
-      ours,
-      theirs,
-      one.cake(),
-      one.division,
-      guest,
-    )
-  }
 }
