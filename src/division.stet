@@ -82,7 +82,7 @@ pub fn Division.holder(self, piece: Size) -> Size {
 }
 
 // A cut stops `smallest` slices short of the next edge.
-pub fn Division.can_slide(self, cut: Size, direction: Direction, smallest: Smallest) -> Bool {
+fn Division.can_slide(self, cut: Size, direction: Direction, smallest: Smallest) -> Bool {
   require 1 <= cut < @guests()
 
   @edges[cut - 1] + smallest <= @edges[cut] + direction.step <= @edges[cut + 1] - smallest
@@ -117,11 +117,6 @@ pub spec fn Division.is_handed(self, before: Division, piece: Size, guest: Size)
 pub fn Division.slide(edit self, cut: Size, direction: Direction, smallest: Smallest) {
   require 1 <= cut < @guests()
   claim @is_slid(old self, cut, direction, smallest)
-  claim @plates == old @plates
-  claim every edge in 0..@edges.size {
-    moves = edge == cut and (old self).can_slide(cut, direction, smallest)
-    @edges[edge] == (old @edges)[edge] + if moves { direction.step } else { 0 }
-  }
 
   if @can_slide(cut, direction, smallest) { @edges[cut] += direction.step }
 }
@@ -133,46 +128,4 @@ pub fn Division.hand(edit self, piece: Size, guest: Size) {
 
   holder = @holder(piece)
   @plates.swap(holder, guest)
-}
-
-// The cuts never get stuck: until they're where the player wants them, one of them can be slid a
-// slice closer.
-pub proof fn any_cuts_can_be_reached(from: Division, to: Division, smallest: Smallest) {
-  require from.guests() == to.guests(), from.slices() == to.slices()
-  require from.has_no_slivers(smallest), to.has_no_slivers(smallest)
-  claim from.edges == to.edges or can_approach(from, to, smallest)
-
-  prove every cut in 1..from.guests() {
-    from.edges[cut] == to.edges[cut] or can_approach(from, to, smallest)
-  } by {
-    blocked_on_right(from, to, smallest, cut)
-
-    // A cut that has to go left is the mirror image.
-    blocked_on_left(from, to, smallest, cut)
-  }
-}
-
-pub spec fn can_approach(from: Division, to: Division, smallest: Smallest) -> Bool {
-  from.guests() == to.guests() and any cut in 1..from.guests() {
-    (from.edges[cut] < to.edges[cut] and from.can_slide(cut, :right, smallest))
-      or (from.edges[cut] > to.edges[cut] and from.can_slide(cut, :left, smallest))
-  }
-}
-
-// If a cut is blocked on its way right, then the cut that blocks it has to go right too.
-proof fn blocked_on_right(from: Division, to: Division, smallest: Smallest, cut: Size) {
-  require from.guests() == to.guests(), from.slices() == to.slices(), 1 <= cut < from.guests()
-  require from.has_no_slivers(smallest), to.has_no_slivers(smallest)
-  claim if from.edges[cut] < to.edges[cut] { can_approach(from, to, smallest) }
-  decreases from.guests() - cut
-
-  if cut + 1 < from.guests() { blocked_on_right(from, to, smallest, cut + 1) }
-}
-
-proof fn blocked_on_left(from: Division, to: Division, smallest: Smallest, cut: Size) {
-  require from.guests() == to.guests(), 1 <= cut < from.guests()
-  require from.has_no_slivers(smallest), to.has_no_slivers(smallest)
-  claim if from.edges[cut] > to.edges[cut] { can_approach(from, to, smallest) }
-
-  if cut > 1 { blocked_on_left(from, to, smallest, cut - 1) }
 }

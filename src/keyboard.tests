@@ -1,6 +1,7 @@
 // What each key stands for.
 import ./occasion { Occasion }
 import ./player { allowed_answers, down, left, press, right, up }
+import ./samples { divided }
 
 test "the arrows choose a piece and slide its cut, and a digit hands it over" {
   var game = App.new(1, :lunch)
@@ -48,7 +49,23 @@ test "each key in the README makes its move" {
   expect typed.selected == acted.selected and typed.party.division == acted.party.division
 }
 
-// Its proof only covers the calls that return.
+// The proofs of these two only cover the calls that return.
+test "the keys that are proved to reach any cuts do so without a panic" {
+  // From one to the next, the cuts go left, right or both ways, and stand in each other's way.
+  layouts: List<Division> = [
+    divided([0, 2, 4, 6, 8, 19], [0, 1, 2, 3, 4]),
+    divided([0, 11, 13, 15, 17, 19], [4, 3, 2, 1, 0]),
+    divided([0, 2, 4, 15, 17, 19], [1, 2, 3, 4, 0]),
+    divided([0, 6, 8, 10, 12, 19], [0, 2, 1, 4, 3]),
+  ]
+
+  var game = App.new(1, :wedding, smallest: 2)
+  for target in layouts + layouts.reversed() {
+    key_in(edit game, target)
+    expect game.party.division == target
+  }
+}
+
 test "the keys that are proved to win do so without a panic" {
   var game = App.new(4, each(Occasion.all), each(1..=3))
   _ = press(edit game, each("", "llljlll2k?", "\rkhhhhg"))

@@ -1,52 +1,73 @@
-// Proves what the keys can do, by typing them: win with any fair answer that has no slivers, and
-// return from looking back. The game never calls these.
+// Proves what the keys can do, by typing them: lay out any cuts and plates that have no slivers,
+// win if those are fair, and return from looking back. The game never calls these.
 part of keyboard
 
-// It starts from any party in play, whatever has been done to it so far.
+// It starts from any party in play, whatever has been done to it so far, and the target needn't be
+// fair. The cuts never get stuck or have to back up, since each goes straight to its place.
+pub fn key_in(edit game: App, target: Division) {
+  proved require game.party.outcome is none and is_allowed(target, game)
+  claim game.party.division == target and is_still_cutting(game, old game)
+
+  game.act(action_for(:escape))  // This closes any notice.
+  move_cuts_left(edit game, target)
+  move_cuts_right(edit game, target)
+  hand_out(edit game, target)
+}
+
 pub fn key_in_and_win(edit game: App, target: Division) {
   proved require game.party.outcome is none and game.party.would_be_fair(target)
   proved require target.has_no_slivers(game.party.smallest)
   claim game.party.outcome == :won and game.party.division == target
   claim game.party.has_puzzle_of(old game.party)
 
-  game.act(action_for(:escape))  // This closes any notice.
-  push_cuts_left(edit game)
-  place_cuts(edit game, target)
-  hand_out(edit game, target)
+  key_in(edit game, target)
   game.act(action_for(:enter))
+}
+
+// Whether the target shares this cake among these guests, and has no slivers.
+spec fn is_allowed(target: Division, game: App) -> Bool {
+  target.guests() == game.party.division.guests()
+    and target.slices() == game.party.division.slices()
+    and target.has_no_slivers(game.party.smallest)
 }
 
 spec fn is_still_cutting(game: App, start: App) -> Bool {
   game.notice is none and game.party.outcome is none and game.party.is_only_rearranged(start.party)
 }
 
-// Leaves the fewest slices in each piece but the last, so that no cut is in another's way.
-fn push_cuts_left(edit game: App) {
-  proved require is_still_cutting(game, game)
+// Places the cuts that have to go left. It works from the left, so that each has room.
+fn move_cuts_left(edit game: App, target: Division) {
+  spec before = old game.party.division
+  proved require is_still_cutting(game, game) and is_allowed(target, game)
   claim is_still_cutting(game, old game)
-  claim every cut in 0..game.party.division.guests() {
-    game.party.division.edges[cut] == cut * game.party.smallest
+  claim every edge, at in game.party.division.edges {
+    at == min(before.edges[edge], target.edges[edge])
   }
 
-  for cut in 1..game.party.division.guests() { move_cut(edit game, cut, cut * game.party.smallest) }
+  for cut in 1..target.guests() {
+    invariant is_still_cutting(game, old game)
+    invariant every edge, at in game.party.division.edges {
+      at
+        == if edge < cut { min(before.edges[edge], target.edges[edge]) } else { before.edges[edge] }
+    }
+
+    if game.party.division.edges[cut] > target.edges[cut] {
+      move_cut(edit game, cut, target.edges[cut])
+    }
+  }
 }
 
-// Works from the right, so that each cut has room.
-fn place_cuts(edit game: App, target: Division) {
-  proved require is_still_cutting(game, game) and game.party.would_be_fair(target)
-  proved require target.has_no_slivers(game.party.smallest)
-  proved require every cut in 0..target.guests() {
-    game.party.division.edges[cut] == cut * game.party.smallest
-  }
-
+// Places the rest, working from the right.
+fn move_cuts_right(edit game: App, target: Division) {
+  spec before = old game.party.division
+  proved require is_still_cutting(game, game) and is_allowed(target, game)
+  proved require every edge, at in game.party.division.edges { at <= target.edges[edge] }
   claim is_still_cutting(game, old game) and game.party.division.edges == target.edges
 
   for cut in reverse 1..target.guests() {
     invariant is_still_cutting(game, old game)
-
-    // The cuts on the right are in place, and the rest are still out of the way.
     invariant every edge, at in game.party.division.edges {
-      at == if edge < cut { edge * game.party.smallest } else { target.edges[edge] }
+      at == if edge < cut { before.edges[edge] } else { target.edges[edge] }
     }
 
     move_cut(edit game, cut, target.edges[cut])
@@ -54,7 +75,7 @@ fn place_cuts(edit game: App, target: Division) {
 }
 
 fn hand_out(edit game: App, target: Division) {
-  proved require is_still_cutting(game, game) and game.party.would_be_fair(target)
+  proved require is_still_cutting(game, game) and is_allowed(target, game)
   claim is_still_cutting(game, old game)
   claim game.party.division.edges == (old game).party.division.edges
   claim game.party.division.plates == target.plates
@@ -68,6 +89,7 @@ fn hand_out(edit game: App, target: Division) {
   }
 }
 
+// Each arrow brings the cut a slice closer.
 fn move_cut(edit game: App, cut: Size, to: Size) {
   spec before = old game.party.division
   proved require is_still_cutting(game, game) and 1 <= cut < game.party.division.guests()
