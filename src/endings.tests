@@ -5,6 +5,18 @@ import ./player { allowed_answers, arrange, arrange_to_win, down, peek, press, r
 import ./samples { model_worth }
 import ./screen_reader { screen_after }
 
+test "the first party in README.md is won as it shows" {
+  var game = App.new(11, :tea)
+  served = screen_after(edit game, "\r")
+  expect served.spoken(0) == "Hmph. I'd rather have Mia's."
+  expect served.spoken(1) == "Yay! I don't even want Grandpa's!"
+  expect served.contains("It has more frosting.") and served.contains("Mine has more lemon.")
+
+  won = screen_after(edit game, "{right}\r")
+  expect won.status() == "★★★ No envy, in 2 servings! Everyone tucks in."
+  expect won.worths(0) == ["[15]", "2"] and won.worths(1) == ["7", "[18]"]
+}
+
 test "a win offers the next party, and draws a bar under each worth that's above zero" {
   var game = App.new(11, :tea)
   screen = screen_after(edit game, "{right}{right}\r")
